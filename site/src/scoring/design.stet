@@ -1,0 +1,108 @@
+// A design is all that the baker chooses, and the only thing that's saved.
+import json { Json }
+import ./geometry { Point, point }
+
+pub type Depth = Int where 1 <= it <= 15   // Millimeters.
+pub type Angle = Int where 20 <= it <= 90  // Degrees from the dough, so 90 is upright.
+pub type Pairs = Int where 2 <= it <= 10
+pub type Copies = Int where 1 <= it <= 8
+pub type Thousandths = Int where -1000 <= it <= 1000
+
+pub table Shape | label: Str | half_width: F64 | half_height: F64 {
+  round         | "Round"    | 100.0           | 100.0
+  oval          | "Oval"     | 130.0           | 80.0
+}
+
+// Dough that has proofed for longer has less rise left for the oven.
+pub table Proof | label: Str   | rise: F64 {
+  young         | "Short"      | 1.25
+  ready         | "Just right" | 1.0
+  tired         | "Long"       | 0.7
+}
+
+pub table Motif | label: Str {
+  line          | "Line"
+  leaf          | "Leaf"
+  wheat         | "Wheat ear"
+}
+
+// A side of a cut, for someone who looks the way that the blade moves.
+pub table Side | sign: F64 {
+  left         | 1.0
+  right        | -1.0
+}
+
+pub fn Side.opposite(self) -> Side {
+  if self == :left { :right } else { :left }
+}
+
+// A tilted blade slides under the crust on one side, and leaves a flap there that lifts as an ear.
+pub data Blade { depth: Depth = 10, angle: Angle = 90, flap: Side = :left }
+
+pub fn Blade.is_upright(self) -> Bool { @angle == 90 }
+
+// How a drawn line is cut and repeated. `pairs` counts a leaf's veins or a wheat ear's grains, and
+// `copies` is how many times the whole motif goes around the loaf.
+pub data Style {
+  blade: Blade = Blade {},
+  motif: Motif = :line,
+  pairs: Pairs = 5,
+  copies: Copies = 1,
+}
+
+// A place as a share of the loaf's half width and half height, so that a design fits either shape.
+pub data Spot { x: Thousandths, y: Thousandths }
+
+pub type Trail = List<Spot> where it.size >= 2
+
+// One line that the baker drew.
+pub data Stroke { trail: Trail, style: Style = Style {} }
+
+// The strokes are in the order in which they were made.
+pub data Design { shape: Shape = :round, proofing: Proof = :ready, strokes: List<Stroke> = [] }
+
+pub Design is Json
+
+pub fn Design.add(edit self, stroke: Stroke) {
+  claim @strokes == old @strokes + [stroke]
+
+  @strokes.push(stroke)
+}
+
+pub fn Design.remove(edit self, index: Int) {
+  require 0 <= index < @strokes.size
+  claim @strokes == (old @strokes)[..index] + (old @strokes)[index + 1..]
+
+  _ = @strokes.remove(index)
+}
+
+pub fn Design.restyle(edit self, index: Int, style: Style) {
+  require 0 <= index < @strokes.size
+  claim @strokes.size == old @strokes.size
+  claim every i, stroke in old @strokes {
+    @strokes[i].trail == stroke.trail
+      and @strokes[i].style == (if i == index { style } else { stroke.style })
+  }
+
+  @strokes[index].style = style
+}
+
+// Past this share of the way to the edge, the loaf's side is too steep to score.
+const scoring_reach = 0.92
+
+// This is 0 in the middle of the loaf, and 1 at its edge.
+pub fn Shape.reach(self, at: Point) -> F64 {
+  point(at.x / @half_width, at.y / @half_height).length()
+}
+
+pub fn Shape.can_score(self, at: Point) -> Bool { @reach(at) <= scoring_reach }
+
+pub fn Shape.point_at(self, spot: Spot) -> Point {
+  point(F64(spot.x) * @half_width, F64(spot.y) * @half_height) / 1000.0
+}
+
+pub fn Shape.spot_at(self, at: Point) -> Spot {
+  Spot { x: thousandths(at.x / @half_width), y: thousandths(at.y / @half_height) }
+}
+
+fn thousandths(share: F64) -> Thousandths { (share * 1000.0).round().to_int_clamped(-1000, 1000) }
