@@ -1,0 +1,108 @@
+// Works out every pass of the blade that a design takes. The dough, the oven and the guide all
+// work from this one list.
+import math { tau }
+import ./design { Blade, Depth, Design, Shape, Stroke }
+import ./geometry { Point, length, point, turned }
+import ./motifs { Part, sprigs }
+
+// More than this would be too many to number, or to cut before the dough slumps.
+pub const max_cuts = 240
+
+// A grain or a vein that's shorter than this, in millimeters, is left out.
+const shortest_sprig = 3.0
+
+// `stroke` is the position in the design of the stroke that a cut comes from. The cut is either the
+// very line that was drawn, or one of its repeats.
+pub data Cut { stroke: Int, is_drawn: Bool, part: Part, blade: Blade, path: List<Point> }
+
+pub fn cuts_of(design: Design) -> List<Cut> {
+  // Each drawn line is here once, in the order in which they were made.
+  claim result.filter(cut => cut.is_drawn).map(cut => cut.stroke)
+    == range_list(0, design.strokes.size)
+  claim every i in 1..result.size { result[i - 1].stroke <= result[i].stroke }
+
+  var cuts = List<Cut>()
+  for index, stroke in design.strokes {
+    (part, blade) = (main_part(stroke), stroke.style.blade)
+    cuts.push(Cut {
+      stroke: index,
+      is_drawn: true,
+      part,
+      blade,
+      path: drawn_path(design.shape, stroke),
+    })
+
+    for repeat in repeats(design.shape, stroke) {
+      cuts.push(Cut {
+        stroke: index,
+        is_drawn: false,
+        part: repeat.part,
+        blade: repeat.blade,
+        path: repeat.path,
+      })
+    }
+  }
+
+  cuts
+}
+
+pub fn drawn_path(shape: Shape, stroke: Stroke) -> List<Point> {
+  stroke.trail.map(spot => shape.point_at(spot))
+}
+
+fn main_part(stroke: Stroke) -> Part {
+  if stroke.style.motif == :line { :line } else { :stem }
+}
+
+data Repeat { part: Part, blade: Blade, path: List<Point> }
+
+// The stroke's own grains or veins, and then each copy of the whole motif, going clockwise.
+fn repeats(shape: Shape, stroke: Stroke) -> List<Repeat> {
+  stem = Repeat {
+    part: main_part(stroke),
+    blade: stroke.style.blade,
+    path: drawn_path(shape, stroke),
+  }
+
+  motif = [stem] + sprigs_on_loaf(shape, stroke)
+  var found = motif[1..].list()
+  for turn in 1..stroke.style.copies {
+    radians = tau * F64(turn) / F64(stroke.style.copies)
+    for cut in motif {
+      found.push(Repeat { ..cut, path: cut.path.map(at => around(shape, at, radians)) })
+    }
+  }
+
+  found
+}
+
+fn sprigs_on_loaf(shape: Shape, stroke: Stroke) -> List<Repeat> {
+  style = stroke.style
+  var found = List<Repeat>()
+  for sprig in sprigs(style.motif, drawn_path(shape, stroke), style.pairs) {
+    // The flaps lie away from the stem, so the two halves mirror each other.
+    blade = Blade { ..style.blade, flap: sprig.side }
+    for path in pieces_on_loaf(shape, sprig.path) {
+      found.push(Repeat { part: sprig.part, blade, path })
+    }
+  }
+
+  found
+}
+
+fn pieces_on_loaf(shape: Shape, path: [Point]) -> List<List<Point>> {
+  var pieces = List<List<Point>>(), start = 0
+  for end in 0..=path.size {
+    if end < path.size and shape.can_score(path[end]) { continue }
+    if length(path[start..end]) >= shortest_sprig { pieces.push(path[start..end].list()) }
+    start = end + 1
+  }
+
+  pieces
+}
+
+// Moves a point around the loaf at the same share of the way to its edge, so it never falls off.
+fn around(shape: Shape, at: Point, radians: F64) -> Point {
+  half_size = point(shape.half_width, shape.half_height)
+  turned(at / half_size, radians) * half_size
+}
