@@ -1,0 +1,50 @@
+import ./design { Blade, Shape, Side, Spot, Stroke }
+import ./geometry { point }
+import ./samples { across, line }
+
+expect place(point(1.0, -1.0)) == "the center"
+expect place(point(0.0, -50.0)) == "12:00 (5.0 cm out)"
+expect place(point(-1.0, -50.0)) == "12:00 (5.0 cm out)"
+expect place(point(13.0, -48.3)) == "12:30 (5.0 cm out)"
+expect place(point(30.0, 30.0)) == "4:30 (4.2 cm out)"
+expect place(point(-72.0, 0.0)) == "9:00 (7.2 cm out)"
+
+fn first_step(stroke: Stroke) -> Step { steps(Design { strokes: [stroke] })[0] }
+
+test "a step says where a cut goes and how to hold the blade" {
+  step = first_step(across(0, depth: 12, angle: 30))
+  expect step.title() == "Line, 12.0 cm"
+  expect step.route() == "From 9:00 (6.0 cm out) to 3:00 (6.0 cm out)"
+  expect step.grip() == "12 mm deep, blade at 30°, tip away from you"
+  expect first_step(across(0, depth: 3)).grip() == "3 mm deep, blade upright"
+}
+
+test "a curve is measured along its length" {
+  arch = Stroke { trail: [Spot { x: -400, y: 0 }, Spot { x: 0, y: -300 }, Spot { x: 400, y: 0 }] }
+  expect first_step(arch).title() == "Line, 10.0 cm, curved"
+}
+
+fn grip_toward(to: (Int, Int), flap: Side) -> Text {
+  first_step(line((0, 0), to, style: Style { blade: Blade { angle: 45, flap } })).grip()
+}
+
+expect grip_toward((0, -50), :left).ends_with("tip to your left")
+expect grip_toward((0, 50), :left).ends_with("tip to your right")
+expect grip_toward((50, 0), :right).ends_with("tip toward you")
+
+test "a stroke's repeats are numbered before the next stroke" {
+  wheat = line((0, 40), (0, -40), style: Style { motif: :wheat, pairs: 3 })
+  cuts = cuts_of(Design { strokes: [across(60), wheat, across(-60)] })
+  expect [0, 1, 2].map(stroke => numbers_of(cuts, stroke)) == ["Cut 1", "Cuts 2–8", "Cut 9"]
+}
+
+test "the same line drawn twice is two steps" {
+  expect steps(Design { strokes: [across(0), across(0)] }).map(step => step.number) == [1, 2]
+}
+
+test "each drawn line keeps its own path and blade" (shape: Shape, first: Stroke, second: Stroke) {
+  drawn = steps(Design { shape, strokes: [first, second] }).filter(step => step.cut.is_drawn)
+  expect drawn.map(step => step.cut.blade) == [first.style.blade, second.style.blade]
+  expect drawn[0].cut.path.map(at => shape.spot_at(at)) == first.trail
+  expect drawn[1].cut.path.map(at => shape.spot_at(at)) == second.trail
+}
