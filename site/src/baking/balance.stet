@@ -1,0 +1,68 @@
+// Finds where the mesh comes to rest.
+//
+// An uncut crust just swells with the dough. Where a spring has been weakened, the crust on either
+// side pulls back, and slides until the dough's grip holds it. That slackens the crust for some
+// way around, which is why a second cut there has less to open it.
+import ../scoring/geometry { Point }
+import ./mesh { Mesh, spacing }
+
+// Roughly how many millimeters away from a deep cut the crust is slackened.
+const slack_reach = 60.0
+
+// How hard the dough holds each node, where a whole spring has a stiffness of 1.
+const grip = (spacing / slack_reach).powi(2)
+
+const tolerance = 0.01
+
+// `shifts` has how far each node has slid, for each unit of tension. This improves on the ones that
+// it's given, by the method of conjugate gradients.
+pub fn settle(mesh: Mesh, stiffness: [F64], edit shifts: List<Point>, max_steps: Int) {
+  var response = List.filled(shifts.size, Point.zero())
+  resist(mesh, stiffness, shifts, edit response)
+  var unbalanced = released_pull(mesh, stiffness)
+  for i, force in response { unbalanced[i] -= force }
+
+  var direction = copy unbalanced
+  var error = dot(unbalanced, unbalanced)
+  for _ in 0..max_steps {
+    if error < tolerance * tolerance { return }
+    resist(mesh, stiffness, direction, edit response)
+    stride = error / dot(direction, response)
+    for i in 0..shifts.size {
+      shifts[i] += direction[i] * stride
+      unbalanced[i] -= response[i] * stride
+    }
+
+    last_error = replace(edit error, dot(unbalanced, unbalanced))
+    for i, force in unbalanced { direction[i] = force + direction[i] * (error / last_error) }
+  }
+}
+
+// The force on each node that weakened springs no longer hold back.
+fn released_pull(mesh: Mesh, stiffness: [F64]) -> List<Point> {
+  var forces = List.filled(mesh.nodes.size, Point.zero())
+  for i, spring in mesh.springs {
+    force = spring.heading * ((1.0 - stiffness[i]) * spring.load * spacing)
+    forces[spring.to] += force
+    forces[spring.from] -= force
+  }
+
+  forces
+}
+
+// Sets `forces` to what it takes to hold the nodes at these shifts.
+fn resist(mesh: Mesh, stiffness: [F64], shifts: [Point], edit forces: List<Point>) {
+  for i, shift in shifts { forces[i] = shift * grip }
+  for i, spring in mesh.springs {
+    force =
+      spring.heading * (stiffness[i] * spring.heading.dot(shifts[spring.to] - shifts[spring.from]))
+    forces[spring.to] += force
+    forces[spring.from] -= force
+  }
+}
+
+fn dot(first: [Point], second: [Point]) -> F64 {
+  var total = 0.0
+  for i in 0..first.size { total += first[i].dot(second[i]) }
+  total
+}

@@ -1,0 +1,19 @@
+import math { pi }
+
+test "the mesh covers the loaf with equal triangles" {
+  shape = each(Shape.round, Shape.oval)
+  mesh = Mesh.over(shape)
+  covered = F64(mesh.nodes.size) * spacing * row_height
+  expect (covered / (pi * shape.half_width * shape.half_height)).is_near(1.0, 0.01)
+  expect 2.9 < F64(mesh.springs.size) / F64(mesh.nodes.size) < 3.0
+  expect mesh.springs.all(
+    it => distance(mesh.nodes[it.from], mesh.nodes[it.to]).is_near(2.5, 0.001)
+  )
+}
+
+test "a cut between two rows meets two springs for each node that it passes" {
+  mesh = Mesh.over(:round)
+  crossings = mesh.crossings([point(-25.0, 0.0), point(1.0, 0.0), point(25.0, 0.0)])
+  expect crossings.size == 40
+  expect crossings.all(it => (mesh.middle(it.spring).x + 25.0 - it.along).abs() < 0.1)
+}
