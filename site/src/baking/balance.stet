@@ -7,7 +7,7 @@ import ../scoring/geometry { Point }
 import ./mesh { Mesh, spacing }
 
 // Roughly how many millimeters away from a deep cut the crust is slackened.
-const slack_reach = 60.0
+const slack_reach = 35.0
 
 // How hard the dough holds each node, where a whole spring has a stiffness of 1.
 const grip = (spacing / slack_reach).powi(2)

@@ -1,0 +1,152 @@
+// The crust of one loaf: which of its springs are whole, and how strained they are.
+import ../scoring/cuts { Cut }
+import ../scoring/design { Blade, Shape }
+import ../scoring/geometry { Point, length }
+import ./balance
+import ./mesh { Mesh, spacing }
+import ./tear { Tear }
+
+// Strain is counted in whole numbers, on a scale where the crust can bear this much.
+pub const strain_limit = 10_000
+
+// The most that a whole spring can stretch, as a share of its length.
+const breaking_stretch = 0.72
+
+// How far a usual rise would stretch a crust that had no cuts, and couldn't tear.
+const usual_stretch = 0.88
+
+// Openings of this many square millimeters, for each unit of tension, take half of the rise.
+const halving_area = 8000.0
+
+// A tear gives as much as a cut of this many millimeters.
+const tear_depth = 8.0
+
+// A seam is a cut or a tear. The cuts are counted first, and then the tears as they start. An open
+// spring is still held by the dough beneath, which gives as much as `slack` mm of crust would.
+pub type Link = whole | open(seam: Int, slack: F64)
+
+pub type Crust {
+  pub readonly mesh: Mesh,
+  pub readonly links: List<Link>,
+  pub readonly shifts: List<Point>,
+  pub readonly cut_springs: List<List<Int>> = [],
+  pub readonly tears: List<Tear> = [],
+}
+
+pub fn Crust.scored(shape: Shape, cuts: [Cut]) -> Crust {
+  mesh = Mesh.over(shape)
+  links = List.filled(mesh.springs.size, Link.whole)
+  shifts = List.filled(mesh.nodes.size, Point.zero())
+  var crust = Crust { mesh, links, shifts }
+  for cut in cuts { crust.score(cut) }
+  crust.settle()
+  crust
+}
+
+// Where two cuts meet a spring, it belongs to the deeper one.
+fn Crust.score(edit self, cut: Cut) {
+  crossings = @mesh.crossings(cut.path)
+  cut_length = length(cut.path)
+  for crossing in crossings {
+    slack = slack_for(depth_reached(cut.blade), min(crossing.along, cut_length - crossing.along))
+    if slack > @links[crossing.spring].slack() {
+      @links[crossing.spring] = :open(@cut_springs.size, slack)
+    }
+  }
+
+  @cut_springs.push(crossings.map(crossing => crossing.spring))
+}
+
+// A tilted blade spends some of its depth going sideways.
+fn depth_reached(blade: Blade) -> F64 {
+  F64(blade.depth) * (0.75 + 0.25 * F64(blade.angle).to_radians().sin())
+}
+
+// A seam is shallower toward its ends, where the blade went in and came out.
+fn slack_for(depth: F64, distance_from_end: F64) -> F64 {
+  0.15 * (0.55 * distance_from_end + 0.8).clamp(0.0, depth).powi(3)
+}
+
+fn Link.slack(self) -> F64 {
+  if self is :open(_, slack) { slack } else { 0.0 }
+}
+
+fn Link.stiffness(self) -> F64 { spacing / (spacing + @slack()) }
+
+pub fn Crust.settle(edit self, max_steps: Int = 500) {
+  claim identical(@links, old @links)
+
+  balance.settle(@mesh, @links.map(link => link.stiffness()), edit @shifts, max_steps)
+}
+
+// How far a spring is stretched for each unit of tension, as a share of its length.
+fn Crust.stretch(self, index: Int) -> F64 {
+  spring = @mesh.springs[index]
+  spring.load + spring.heading.dot(@shifts[spring.to] - @shifts[spring.from]) / spacing
+}
+
+// How many millimeters the crust has parted along a spring, for each unit of tension.
+pub fn Crust.gap(self, spring: Int) -> F64 {
+  max(@stretch(spring), 0.0) * spacing * (1.0 - @links[spring].stiffness())
+}
+
+// The dough has only so much rise. Whatever the openings take is no longer there to stretch the
+// crust, so each seam eases every other one, however far away.
+pub fn Crust.tension(self, rise: F64) -> F64 {
+  var opened = 0.0
+  for spring, link in @links {
+    if link is :open(_, _) { opened += @gap(spring) * spacing / 3.0.sqrt() }
+  }
+
+  rise * usual_stretch / (1.0 + opened / halving_area)
+}
+
+// The strain on each spring. One that's open already has none.
+pub fn Crust.strains(self, rise: F64) -> List<Int> {
+  scale = @tension(rise) / breaking_stretch * F64(strain_limit)
+  List.filled_by(@links.size, spring => {
+    if @links[spring] is :whole {
+      (@stretch(spring) * scale).to_int_clamped(0, 100 * strain_limit)
+    } else {
+      0
+    }
+  })
+}
+
+// Breaks the most strained spring if it's past the limit, and says which that was.
+pub fn Crust.tear_worst(edit self, rise: F64) -> Int? {
+  spec before = old @strains(rise)
+  claim (result is none) == every strain in before { strain <= strain_limit }
+  claim if result is none { identical(self, old self) }
+  claim if result is some(torn) {
+    before[torn] > strain_limit and every strain in before { strain <= before[torn] }
+  }
+
+  // Of the whole springs, that one opens, and no other.
+  claim every i, link in old @links {
+    if link is :whole { (@links[i] is :whole) == (result != i) }
+  }
+
+  strains = @strains(rise)
+  worst = try strains.max()
+  if worst <= strain_limit { return none }
+  spring = strains.find(worst) else panic("the worst strain is one of them")
+  @tear(spring)
+  spring
+}
+
+fn Crust.tear(edit self, spring: Int) {
+  at = @mesh.middle(spring)
+  index = @tears.find_where(tear => tear.reaches(at)) else @tears.size
+  if index == @tears.size { @tears.push(Tear.across(at, @mesh.springs[spring].heading)) }
+  @tears[index].add(spring, at)
+  @links[spring] = :open(@cut_springs.size + index, 0.0)
+
+  // A tear deepens behind its tips as they run on.
+  for torn in @tears[index].springs {
+    if @links[torn] is :open(seam, _) {
+      from_tip = @tears[index].distance_from_tip(@mesh.middle(torn))
+      @links[torn] = :open(seam, slack_for(tear_depth, from_tip + 2.0 * spacing))
+    }
+  }
+}

@@ -1,0 +1,50 @@
+// Measures how a seam has opened, from the springs that run across it.
+import ../scoring/geometry { Point, distance, heading_at, left_of, resampled }
+import ./crust { Crust }
+
+// One place on a seam. `shift` is how far it has slid, and `gap` how far its two lips have parted,
+// both for each unit of tension.
+pub data Section { at: Point, left: Point, shift: Point, gap: F64 }
+
+pub data Opening { sections: List<Section> }
+
+pub fn Opening.of(crust: Crust, seam: Int, path: [Point], springs: [Int]) -> Opening {
+  points = resampled(path, 1.5)
+  sections = List.filled_by(points.size, i => {
+    section_at(crust, seam, springs, points[i], left_of(heading_at(points, i)))
+  })
+
+  Opening { sections }
+}
+
+// Averages the springs near a place, so that the mesh's own pattern doesn't show.
+fn section_at(crust: Crust, seam: Int, springs: [Int], at: Point, left: Point) -> Section {
+  var shift = Point.zero(), shift_weight = 1e-30
+  var gap = 0.0, gap_weight = 0.01
+  for index in springs {
+    spring = crust.mesh.springs[index]
+    weight = (-(crust.mesh.middle(index) - at).length_squared() / 12.0).exp()
+    shift += crust.shifts[spring.from].mix(crust.shifts[spring.to], 0.5) * weight
+    shift_weight += weight
+    if crust.links[index] is :open(owner, _) and owner == seam {
+      // A spring that crosses at a slant sees only part of the gap.
+      squareness = spring.heading.dot(left).abs()
+      gap += crust.gap(index) * squareness * weight
+      gap_weight += squareness * squareness * weight
+    }
+  }
+
+  Section { at, left, shift: shift / shift_weight, gap: gap / gap_weight }
+}
+
+pub fn Opening.widest(self) -> F64 { @sections.map(section => section.gap).max() else 0.0 }
+
+pub fn Opening.area(self) -> F64 {
+  var total = 0.0
+  for i in 1..@sections.size {
+    (first, second) = (@sections[i - 1], @sections[i])
+    total += distance(first.at, second.at) * (first.gap + second.gap) / 2.0
+  }
+
+  total
+}

@@ -1,0 +1,44 @@
+import ../scoring/geometry { distance, distance_to_path, point }
+import ../scoring/samples { across, line }
+import ./crust { strain_limit }
+
+fn burst_of(baked: Bake) -> Burst { baked.burst else panic("it didn't burst") }
+
+test "a well scored loaf doesn't burst" {
+  baked = bake(Design { strokes: [across(-20), across(20)] })
+  expect baked.burst is none
+  expect baked.stages.map(stage => stage.openings.size) == [2]
+}
+
+test "a burst starts at the worst spot, as soon as that passes the limit" {
+  set_time_limit(120s)
+  design = each(Design {}, Design { shape: :oval, strokes: [across(30, depth: 3)] })
+  baked = bake(design)
+  burst = burst_of(baked)
+
+  untorn = Crust.scored(design.shape, cuts_of(design))
+  expect untorn.strains(rise_at(design, burst.minute - 0.5)).all(strain => strain <= strain_limit)
+  strains = untorn.strains(rise_at(design, burst.minute))
+  var worst = 0
+  for spring, strain in strains {
+    if strain > strains[worst] { worst = spring }
+  }
+
+  expect strains[worst] > strain_limit and burst.at == untorn.mesh.middle(worst)
+
+  // The tear that's shown runs through that spot.
+  tear = baked.stages[baked.stages.size - 1].openings[baked.cuts.size]
+  expect distance_to_path(tear.sections.map(section => section.at), burst.at) < 3.0
+}
+
+test "a cut that's too short rips on from its end" {
+  set_time_limit(120s)
+  at = burst_of(bake(Design { strokes: [line((-30, 0), (30, 0))] })).at
+  expect distance(at.abs(), point(30.0, 0.0)) < 8.0
+}
+
+test "dough with less rise left bursts later, or never" {
+  set_time_limit(120s)
+  expect burst_of(bake(Design { proofing: :young })).minute < burst_of(bake(Design {})).minute
+  expect bake(Design { proofing: :tired }).burst is none
+}
