@@ -1,0 +1,93 @@
+// The loaf as it looks at one moment of a bake.
+import math { tau }
+import ../scoring/design { Blade, Shape }
+import ../scoring/geometry { Point, point }
+import ./opening { Opening }
+import ./oven { Bake, Stage, bake_minutes, rise_at }
+
+const outline_points = 96
+
+// Most of the crust's stretch goes into height. This share of it shows from above.
+const spread = 0.2
+
+// Half of a gash's width lies to each side of `at`.
+pub data Rib { at: Point, width: F64 }
+
+// An open seam. `lean` is how far the blade undercut its left lip, or its right if it's negative.
+pub data Gash { ribs: List<Rib>, depth: F64, lean: F64, is_torn: Bool }
+
+// `outline` has the distance to the loaf's edge at even angles. `baked` runs from 0 to 1.
+pub data Loaf { outline: List<F64>, gashes: List<Gash> = [], baked: F64 = 0.0, tension: F64 = 0.0 }
+
+pub fn Loaf.raw(shape: Shape) -> Loaf {
+  Loaf { outline: List.filled_by(outline_points, i => 1.0 / shape.reach(outward(i))) }
+}
+
+pub fn Loaf.at(bake: Bake, minute: F64) -> Loaf {
+  stage = stage_at(bake, minute)
+  tension = tension_at(bake, minute)
+  gashes = List.filled_by(stage.openings.size, seam => {
+    gash(stage.openings[seam], tension, bake.cuts.get(seam)?.blade)
+  })
+
+  Loaf { outline: outline(bake, stage, tension), gashes, baked: minute / bake_minutes, tension }
+}
+
+pub fn stage_at(bake: Bake, minute: F64) -> read Stage {
+  bake.stages[bake.stages.find_last_where(stage => stage.from_minute <= minute) else 0]
+}
+
+pub fn tension_at(bake: Bake, minute: F64) -> F64 {
+  stage_at(bake, minute).tension * rise_at(bake.design, minute)
+}
+
+// Where a point of the raw dough has got to.
+pub fn moved(at: Point, shift: Point, tension: F64) -> Point {
+  at + (at * spread + shift) * tension
+}
+
+// A seam that no blade made is a tear.
+fn gash(opening: Opening, tension: F64, cut_by: Blade?) -> Gash {
+  ribs =
+    opening.sections.map(it => Rib { at: moved(it.at, it.shift, tension), width: it.gap * tension })
+  blade = cut_by else return Gash { ribs, depth: 10.0, lean: 0.0, is_torn: true }
+  Gash {
+    ribs,
+    depth: F64(blade.depth),
+    lean: F64(blade.angle).to_radians().cos() * blade.flap.sign,
+    is_torn: false,
+  }
+}
+
+pub fn Gash.widest(self) -> F64 { @ribs.map(rib => rib.width).max() else 0.0 }
+
+// A flap peels up as the gash under it opens, but no higher than it was undercut.
+pub fn Gash.ear_height(self, width: F64) -> F64 {
+  @lean.abs() * @depth * (0.6 * width / @depth).tanh()
+}
+
+fn outward(index: Int) -> Point {
+  angle = tau * F64(index) / F64(outline_points)
+  point(angle.cos(), angle.sin())
+}
+
+// The edge follows the nodes that are near it.
+fn outline(bake: Bake, stage: Stage, tension: F64) -> List<F64> {
+  shape = bake.design.shape
+  var rim = List<(Point, Point)>()
+  for node, at in bake.mesh.nodes {
+    if shape.reach(at) > 0.96 { rim.push((at, stage.shifts[node])) }
+  }
+
+  List.filled_by(outline_points, i => {
+    edge = outward(i) / shape.reach(outward(i))
+    var total = Point.zero(), total_weight = 0.0
+    for (at, shift) in rim {
+      weight = (-(at - edge).length_squared() / 900.0).exp()
+      total += shift * weight
+      total_weight += weight
+    }
+
+    moved(edge, total / total_weight, tension).dot(outward(i))
+  })
+}

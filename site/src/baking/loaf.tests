@@ -1,0 +1,31 @@
+import ../scoring/design { Design, Stroke }
+import ../scoring/samples { across }
+import ./oven
+
+test "raw dough is the size of its shape" {
+  outline = Loaf.raw(:oval).outline
+  expect outline[0].is_near(130.0, 0.001) and outline[24].is_near(80.0, 0.001)
+}
+
+test "a cut starts shut, opens while the loaf rises, and then stays as it is" {
+  bake = oven.bake(Design { strokes: [across(0)] })
+  widths = [0.0, 5.0, 18.0, 40.0].map(minute => Loaf.at(bake, minute).gashes[0].widest())
+  expect widths[0] == 0.0 and 0.0 < widths[1] < widths[2] and widths[2] == widths[3]
+}
+
+test "a loaf spreads most at right angles to its cut" {
+  outline = Loaf.at(oven.bake(Design { strokes: [across(0)] }), 40.0).outline
+  expect 100.0 < outline[0] < outline[24] < 125.0
+}
+
+test "a lower blade raises a higher ear, and an upright one raises none" {
+  heights = [90, 60, 25].map(angle => {
+    opened = Loaf.at(
+      oven.bake(Design { proofing: :tired, strokes: [across(0, angle: angle)] }),
+      40.0,
+    ).gashes[0]
+    opened.ear_height(opened.widest())
+  })
+
+  expect heights[0] < 0.001 and 3.0 < heights[1] < heights[2] < 10.0
+}
