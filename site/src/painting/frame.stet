@@ -1,0 +1,27 @@
+// The part of the board that a picture shows, and how it's divided into pixels.
+import shading { Vec2, vec2 }
+
+// In millimeters, with the middle of the loaf at the middle of the board.
+pub const board_width = 324.0
+pub const board_height = 270.0
+
+pub data Frame { columns: Int, rows: Int }
+
+pub const sharp = Frame { columns: 1296, rows: 1080 }
+
+// This is quick enough to paint while the loaf is moving.
+pub const rough = Frame { columns: 564, rows: 470 }
+
+pub fn Frame.pixel_count(self) -> Int { @columns * @rows }
+
+pub fn Frame.pixel_size(self) -> F32 { F32(board_width) / F32(@columns) }
+
+pub fn Frame.position(self, column: Int, row: Int) -> Vec2 {
+  vec2(F32(2 * column + 1 - @columns), F32(2 * row + 1 - @rows)) * (@pixel_size() / 2)
+}
+
+// The column and row of the pixel that's nearest to a position.
+pub fn Frame.pixel_at(self, at: Vec2) -> (Int, Int) {
+  pixel = at / @pixel_size() + vec2(F32(@columns), F32(@rows)) / 2
+  (pixel.x.to_int_clamped(0, @columns - 1), pixel.y.to_int_clamped(0, @rows - 1))
+}
