@@ -1,14 +1,47 @@
 import site
+import widgets/shortcuts
+import widgets/toasts
+import ./state/bench
+import ./state/hand
 import ./views/board { Board }
+import ./views/toolbar { ScoringBar }
 
 const config = site.Config {
   base: "./",
   wasm: ["site/src/baking/oven", "site/src/painting/painter"],
 }
 
+type Command = undo | redo | let_go
+
+const commands: List<shortcuts.Command<Command>> = [
+  shortcuts.Command { id: Command.undo, label: "Undo", keys: "mod+z" },
+  shortcuts.Command { id: Command.redo, label: "Redo", keys: "mod+shift+z" },
+  shortcuts.Command { id: Command.let_go, label: "Let go", keys: "escape" },
+]
+
+var listener = shortcuts.Listener()
+
+fn run(command: Command) {
+  hand.cancel()
+  match command {
+    :undo => bench.undo_change()
+    :redo => bench.redo_change()
+    :let_go => {}
+  }
+}
+
 view Page() {
-  <main>
-    <h1>"Score the Rye Loaf"</h1>
-    <Board/>
+  <main on.keydown={if @listener.press(event, commands) is some(command) { run(command) }}>
+    <div class="kitchen dark">
+      <header>
+        <h1>"Score the Rye Loaf"</h1>
+        <p>"A real loaf gives you one try. Here you can cut, bake and cut again."</p>
+      </header>
+      <div class="stage">
+        <Board/>
+        <ScoringBar/>
+      </div>
+    </div>
+    <toasts.ToastList/>
   </main>
 }

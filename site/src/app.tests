@@ -1,11 +1,60 @@
-import test_tabs { css, open_tab, wait }
+import test_tabs { open_tab }
+import ./driver {
+  board_label, cut, finger_down, finger_move, is_floury, open_fresh_dough, start_cut,
+}
 
 with test_tabs
 
-test "the page opens with floured dough on a dark board" {
-  tab = open_tab("/")
-  wait(1s)
-  box = tab.bounding_box(css("canvas"))
-  expect tab.color_at(css("canvas"), box.width / 2.0, box.height / 2.0).b > 160
-  expect tab.color_at(css("canvas"), box.width - 20.0, 20.0).b < 70
+test "a cut shows where it's drawn, can be undone and redone, and outlasts a reload" {
+  set_time_limit(120s)
+  tab = open_fresh_dough()
+  expect is_floury(tab, (0, -20)) and not is_floury(tab, (150, -120))
+  start_cut(tab, (-50, -20), (50, -20))
+  expect not is_floury(tab, (0, -20))
+  tab.pointer_up()
+  expect not is_floury(tab, (0, -20)) and is_floury(tab, (0, 20))
+  tab.click("Undo")
+  expect is_floury(tab, (0, -20))
+  tab.press("ctrl+shift+z")
+  tab.reload()
+  expect board_label(tab) == "Floured dough with 1 cut"
+  tab.click("Fresh dough")
+  expect board_label(tab) == "Floured dough with 0 cuts"
+  tab.press("ctrl+z")
+  expect board_label(tab) == "Floured dough with 1 cut"
+}
+
+test "a tap, a miss and a cut that's called off all leave the dough whole" {
+  set_time_limit(120s)
+  tab = open_fresh_dough()
+  cut(tab, (0, 0), (1, 0))
+  cut(tab, (-140, -110), (140, -110))
+  start_cut(tab, (-50, 0), (50, 0))
+  tab.press("escape")
+  tab.pointer_up()
+  finger_down(tab, 1, (-50, 0))
+  finger_move(tab, 1, (50, 0))
+  tab.cancel_touch()
+  expect board_label(tab) == "Floured dough with 0 cuts" and is_floury(tab, (0, 0))
+}
+
+test "a second finger doesn't jog the blade" {
+  set_time_limit(120s)
+  tab = open_fresh_dough()
+  finger_down(tab, 1, (-50, 0))
+  finger_down(tab, 2, (0, -50))
+  finger_move(tab, 2, (0, -20))
+  tab.finger_up(finger: 2)
+  finger_move(tab, 1, (50, 0))
+  tab.finger_up(finger: 1)
+  expect board_label(tab) == "Floured dough with 1 cut"
+  expect not is_floury(tab, (0, 0)) and is_floury(tab, (0, -35))
+}
+
+test "Undo can't erase what another tab has cut" {
+  set_time_limit(120s)
+  tab = open_fresh_dough()
+  cut(tab, (-50, 0), (50, 0))
+  cut(open_tab("/"), (0, -50), (0, 50))
+  expect board_label(tab) == "Floured dough with 2 cuts" and tab.is_disabled("Undo")
 }

@@ -46,7 +46,9 @@ pub fn cuts_of(design: Design) -> List<Cut> {
   cuts
 }
 
-pub fn drawn_path(shape: Shape, stroke: Stroke) -> List<Point> {
+pub fn is_overcrowded(design: Design) -> Bool { cuts_of(design).size > max_cuts }
+
+fn drawn_path(shape: Shape, stroke: Stroke) -> List<Point> {
   stroke.trail.map(spot => shape.point_at(spot))
 }
 

@@ -97,6 +97,10 @@ pub fn Shape.reach(self, at: Point) -> F64 {
 
 pub fn Shape.can_score(self, at: Point) -> Bool { @reach(at) <= scoring_reach }
 
+pub fn Shape.kept_on_top(self, at: Point) -> Point {
+  if @can_score(at) { at } else { at * (scoring_reach / @reach(at)) }
+}
+
 pub fn Shape.point_at(self, spot: Spot) -> Point {
   point(F64(spot.x) * @half_width, F64(spot.y) * @half_height) / 1000.0
 }

@@ -44,7 +44,19 @@ pub fn heading_at(path: [Point], index: Int) -> Point {
 // The same path, with evenly spaced points that are at most `spacing` apart.
 pub fn resampled(path: [Point], spacing: F64) -> List<Point> {
   steps = (length(path) / spacing).ceil().to_int_clamped(low: 1)
-  List.filled_by(steps + 1, i => point_along(path, F64(i) / F64(steps)))
+  stride = length(path) / F64(steps)
+  var points: List<Point> = [path[0]]
+  var traveled = 0.0
+  for i in 1..path.size {
+    segment = distance(path[i - 1], path[i])
+    while points.size < steps and F64(points.size) * stride < traveled + segment {
+      points.push(path[i - 1].mix(path[i], (F64(points.size) * stride - traveled) / segment))
+    }
+
+    traveled += segment
+  }
+
+  points + [path[path.size - 1]]
 }
 
 // Evens out wobbles, and leaves the two ends where they are.

@@ -1,31 +1,49 @@
-// The canvas that shows the loaf on its board.
+// The canvas that shows the loaf on its board, and takes the cuts.
 import browser
-import worker
-import ../baking/loaf { Loaf }
-import ../painting/frame { Frame, sharp }
-import ../painting/painter
-
-fn picture_of(bytes: [u8], frame: Frame) -> OffscreenCanvas {
-  picture = OffscreenCanvas(frame.columns, frame.rows)
-  pen = picture.get_context("2d") else panic("a new canvas has a 2D context")
-  pen.put_image_data(ImageData(Uint8ClampedArray(bytes), frame.columns), 0, 0)
-  picture
-}
-
-fn draw(canvas: HTMLCanvasElement) {
-  pen = canvas.get_context("2d") else return
-  board = await worker.run(() => painter.paint_board(sharp)) else return
-  dough = await worker.run(() => painter.paint_loaf(Loaf.raw(:round), sharp)) else return
-  pen.draw_image(picture_of(board, sharp), 0, 0)
-  pen.draw_image(picture_of(dough, sharp), 0, 0)
-}
+import ../painting/frame { board_height, board_width, sharp }
+import ../scoring/geometry { Point, point }
+import ../state/bench
+import ../state/hand
+import ./marks
+import ./pictures
 
 pub view Board() {
+  task redraw {
+    restart on pictures.board, pictures.dough, bench.cuts, hand.pending
+
+    await next_draw()
+    canvas = document.element("canvas#board")
+    draw(canvas.get_context("2d") else return)
+  }
+
   <canvas
+    id="board"
     width={sharp.columns}
     height={sharp.rows}
     role="img"
-    aria-label="The loaf"
-    on.mount={await draw(element)}
+    aria-label="Floured dough with {bench.cuts.size.with_noun("cut", "cuts")}"
+    on.pointerdown={if event.button == 0 { hand.press(event.id, position_of(event)) }}
+    on.pointermove={hand.move(event.id, position_of(event), is_ruled: event.shift)}
+    on.pointerup={hand.lift(event.id)}
+    on.pointercancel={hand.cancel()}
   ></canvas>
+}
+
+fn position_of(event: PointerEvent) -> Point {
+  point((event.x / event.width - 0.5) * board_width, (event.y / event.height - 0.5) * board_height)
+}
+
+fn draw(pen: CanvasRenderingContext2D) {
+  scale = F64(sharp.columns) / board_width
+  pen.set_transform(scale, 0, 0, scale, sharp.columns / 2, sharp.rows / 2)
+  pen.clear_rect(-board_width / 2.0, -board_height / 2.0, board_width, board_height)
+  lay(pen, pictures.board)
+  lay(pen, pictures.dough)
+  for cut in bench.cuts + hand.pending { marks.draw_slit(pen, cut) }
+}
+
+fn lay(pen: CanvasRenderingContext2D, picture: OffscreenCanvas?) {
+  if picture is some(painted) {
+    pen.draw_image(painted, -board_width / 2.0, -board_height / 2.0, board_width, board_height)
+  }
 }

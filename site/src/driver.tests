@@ -1,0 +1,50 @@
+// Steps for page tests. Places are in millimeters from the middle of the loaf.
+import test_tabs { BrowserTab, TestColor, css, open_tab, wait }
+
+pub fn open_fresh_dough() -> BrowserTab {
+  tab = open_tab("/")
+  tab.resize(1280, 900)
+  wait(100ms)
+  tab
+}
+
+fn on_screen(tab: BrowserTab, at: (Int, Int)) -> (F64, F64) {
+  scale = tab.bounding_box(css("#board")).width / 324.0
+  (F64(at.0 + 162) * scale, F64(at.1 + 135) * scale)
+}
+
+pub fn point_at(tab: BrowserTab, at: (Int, Int)) {
+  (x, y) = on_screen(tab, at)
+  tab.point_at(css("#board"), x, y)
+}
+
+pub fn finger_down(tab: BrowserTab, finger: Int, at: (Int, Int)) {
+  (x, y) = on_screen(tab, at)
+  tab.finger_down(css("#board"), x, y, finger: finger)
+}
+
+pub fn finger_move(tab: BrowserTab, finger: Int, at: (Int, Int)) {
+  (x, y) = on_screen(tab, at)
+  tab.finger_move(css("#board"), x, y, finger: finger)
+}
+
+pub fn start_cut(tab: BrowserTab, from: (Int, Int), to: (Int, Int)) {
+  point_at(tab, from)
+  tab.pointer_down()
+  point_at(tab, to)
+}
+
+pub fn cut(tab: BrowserTab, from: (Int, Int), to: (Int, Int)) {
+  start_cut(tab, from, to)
+  tab.pointer_up()
+}
+
+pub fn color_at(tab: BrowserTab, at: (Int, Int)) -> TestColor {
+  wait(100ms)
+  (x, y) = on_screen(tab, at)
+  tab.color_at(css("#board"), x, y)
+}
+
+pub fn is_floury(tab: BrowserTab, at: (Int, Int)) -> Bool { color_at(tab, at).b > 130 }
+
+pub fn board_label(tab: BrowserTab) -> Text { tab.name_of(css("#board")) }

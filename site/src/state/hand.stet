@@ -1,0 +1,50 @@
+// The cut that's being made, from when the blade goes down until it's lifted.
+import ../scoring/cuts { Cut, cuts_of }
+import ../scoring/design { Design, Stroke }
+import ../scoring/geometry { Point }
+import ../scoring/tracing { trail_of }
+import ./bench
+
+// `holder` is the id of the pointer that has the blade, so that a second finger can't jog it.
+data Gesture { holder: Int, track: List<Point> }
+
+var gesture: Gesture? = none
+
+// What would be cut if the blade were lifted now.
+pub live pending = pending_cuts()
+
+fn pending_cuts() -> List<Cut> {
+  held = @gesture else return []
+  trail = trail_of(bench.design.shape, held.track) else return []
+  cuts_of(Design {
+    shape: bench.design.shape,
+    strokes: [Stroke { trail, style: bench.next_style }],
+  })
+}
+
+pub fn press(holder: Int, at: Point) {
+  if @gesture is none { @gesture = Gesture { holder, track: [at] } }
+}
+
+pub fn move(holder: Int, at: Point, is_ruled: Bool = false) {
+  if edit @gesture is some(held) and held.holder == holder {
+    if is_ruled { held.track.truncate(1) }
+    held.track.push(at)
+  }
+}
+
+pub fn lift(holder: Int) {
+  if @gesture?.holder != holder { return }
+  held = @gesture.take() else return
+  if trail_of(bench.design.shape, held.track) is some(trail) { bench.cut_along(trail) }
+}
+
+pub fn cancel() { @gesture = none }
+
+// A button that's let go in another window is never reported.
+task cancel_on_leaving {
+  loop {
+    await Window.wait_for(["blur"])
+    cancel()
+  }
+}

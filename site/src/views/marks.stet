@@ -1,0 +1,43 @@
+// The lines that are drawn over the picture of the loaf. The pen counts in millimeters.
+import browser
+import math { pi }
+import ../scoring/cuts { Cut }
+import ../scoring/geometry { Point, heading_at, left_of, point, resampled }
+
+type Pen = CanvasRenderingContext2D
+
+fn follow(pen: Pen, path: [Point]) {
+  pen.begin_path()
+  for at in path { pen.line_to(at.x, at.y) }
+}
+
+// A cut in raw dough, which sags further open the deeper it is.
+pub fn draw_slit(pen: Pen, cut: Cut) {
+  path = resampled(cut.path, 1.0)
+  half_width = 0.25 + 0.09 * F64(cut.blade.depth)
+  undercut = F64(cut.blade.depth) * F64(cut.blade.angle).to_radians().cos() * cut.blade.flap.sign
+  fill_sliver(pen, path, 0.0, 0.8 * undercut, "rgb(150 105 55 / 0.2)")
+  fill_sliver(pen, path.map(at => at + 0.35), -half_width, half_width, "rgb(255 252 245 / 0.8)")
+  fill_sliver(pen, path, -half_width, half_width, "#6d5034")
+  fill_sliver(
+    pen,
+    path.map(at => at + 0.25 * half_width),
+    -0.5 * half_width,
+    0.5 * half_width,
+    "#ad8d66",
+  )
+}
+
+// Fills a strip between two distances to the left of a path, which narrows to a point at each end.
+fn fill_sliver(pen: Pen, path: [Point], from: F64, to: F64, color: Str) {
+  follow(pen, beside(path, from) + beside(path, to).reversed())
+  pen.fill_style = color
+  pen.fill()
+}
+
+fn beside(path: [Point], offset: F64) -> List<Point> {
+  List.filled_by(path.size, i => {
+    fullness = (pi * F64(i) / F64(path.size - 1)).sin().abs().pow(0.55)
+    path[i] + left_of(heading_at(path, i)) * (offset * fullness)
+  })
+}
