@@ -62,3 +62,7 @@ h1, h2 { font-weight: 500; letter-spacing: 0 }
   .kitchen { grid-template-columns: minmax(0, 40rem); padding: 0.75rem 0.75rem 2rem }
   .kitchen > header h1 { font-size: 1.6rem }
 }
+
+@media print {
+  .kitchen { display: none }
+}

@@ -4,6 +4,7 @@ import widgets/toasts
 import ./state/bench
 import ./state/hand
 import ./views/board { Board }
+import ./views/guide_sheet { GuideSheet }
 import ./views/toolbar { ScoringBar }
 
 const config = site.Config {
@@ -42,6 +43,7 @@ view Page() {
         <ScoringBar/>
       </div>
     </div>
+    <GuideSheet/>
     <toasts.ToastList/>
   </main>
 }

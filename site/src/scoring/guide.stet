@@ -1,7 +1,7 @@
 // The cutting guide, which numbers the cuts and says in kitchen terms how to make each.
 import math { tau }
 import ./cuts { Cut, cuts_of }
-import ./design { Design, Style }
+import ./design { Design, Shape, Style }
 import ./geometry { Point, distance, heading_along, left_of, length }
 
 pub data Step { key number: Int, cut: Cut }
@@ -25,6 +25,10 @@ pub fn numbers_of(cuts: [Cut], stroke: Int) -> Text {
   first = cuts.count(cut => cut.stroke < stroke) + 1
   last = cuts.count(cut => cut.stroke <= stroke)
   if first == last { "Cut {first}" } else { "Cuts {first}–{last}" }
+}
+
+pub fn loaf_size(shape: Shape) -> Text {
+  "{shape.label} loaf, {(shape.half_width / 5.0).to_fixed(0)} × {(shape.half_height / 5.0).to_fixed(0)} cm"
 }
 
 pub fn motif_name(style: Style) -> Text {

@@ -1,0 +1,105 @@
+// The cutting guide, which is all that's printed.
+import icons { Icon }
+import ../scoring/design { Shape }
+import ../scoring/guide { Step }
+import ../scoring/labels { label_spots }
+import ../state/bench
+import ./svg { svg_points }
+
+pub view GuideSheet() {
+  live steps = guide.steps(bench.design)
+
+  <section id="guide" class="guide light" aria-label="Cutting guide">
+    <header>
+      <hgroup>
+        <h2>"Cutting guide"</h2>
+        <p class="summary">
+          "{guide.loaf_size(bench.design.shape)} · {@steps.size.with_noun("cut", "cuts")}"
+        </p>
+      </hgroup>
+      <button disabled={@steps.is_empty()} on.click={Window.print()}>
+        <Icon name={icons.printer}/>"Print"
+      </button>
+    </header>
+    <figure>
+      <Diagram shape={bench.design.shape} steps={@steps}/>
+      <figcaption>
+        "Flour the loaf and read it as a clock, with 12 on the far side. Distances are from its center, seen from above. Cut the way that each arrow points."
+      </figcaption>
+    </figure>
+    if @steps.is_empty() {
+      <p class="empty">"Each cut that you make will be listed here, in order."</p>
+    } else {
+      <ol>
+        for step in @steps { <Instruction step={step}/> }
+      </ol>
+    }
+  </section>
+}
+
+view Instruction(step: Step) {
+  <li class.drawn={step.cut.is_drawn}>
+    <span class="step-number">{step.number}</span>
+    <div>
+      <p><strong>{step.title()}</strong>" · "<span class="grip">{step.grip()}</span></p>
+      <p class="route">{step.route()}</p>
+    </div>
+  </li>
+}
+
+// The diagram counts in millimeters. Deeper cuts have thicker lines.
+view Diagram(shape: Shape, steps: [Step]) {
+  live radius = if steps.size > 12 { 2.9 } else { 4.5 }
+  live spots = label_spots(steps.map(step => step.cut), @radius)
+
+  (right, bottom) = (shape.half_width + 12.0, shape.half_height + 12.0)
+
+  <svg
+    viewBox="{-right} {-bottom} {2.0 * right} {2.0 * bottom}"
+    role="img"
+    aria-label="The numbered cuts on the loaf"
+  >
+    <defs>
+      <marker
+        id="arrow"
+        viewBox="0 0 4 4"
+        refX="2"
+        refY="2"
+        markerWidth="4"
+        markerHeight="4"
+        orient="auto"
+      >
+        <path d="M 0 0 L 4 2 L 0 4 Z"/>
+      </marker>
+    </defs>
+    <ellipse rx={shape.half_width} ry={shape.half_height}/>
+    <path
+      class="axes"
+      d="M {-shape.half_width} 0 H {shape.half_width} M 0 {-shape.half_height} V {shape.half_height}"
+    />
+    <g class="hours">
+      <text y={6.0 - bottom}>"12"</text>
+      <text x={right - 6.0}>"3"</text>
+      <text y={bottom - 6.0}>"6"</text>
+      <text x={6.0 - right}>"9"</text>
+    </g>
+    for step in steps {
+      <polyline
+        points={svg_points(step.cut.path)}
+        stroke-width={0.35 + 0.07 * F64(step.cut.blade.depth)}
+      />
+    }
+    for i, step in steps {
+      <g
+        class="label"
+        class.drawn={step.cut.is_drawn}
+        transform="translate({svg_points([@spots[i]])})"
+      >
+        <circle r={@radius}/>
+        <text font-size={@radius * (if step.number < 100 { 1.3 } else { 1.0 })}>
+          {step.number}
+        </text>
+      </g>
+    }
+  </svg>
+}
