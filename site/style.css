@@ -7,7 +7,8 @@
   --gold: #eeb264;
 }
 
-h1, h2 { font-weight: 500; letter-spacing: 0 }
+h1, h2, p { margin: 0 }
+h1, h2 { font-family: var(--font-heading); font-weight: 500; letter-spacing: 0 }
 
 /* The board is as large as the window's height allows, and the panel stands beside it. */
 .kitchen {
@@ -56,6 +57,36 @@ h1, h2 { font-weight: 500; letter-spacing: 0 }
   padding: 0.4rem 0.6rem 0.4rem 1rem;
 
   p { flex: 1 1 14rem; color: var(--gold) }
+}
+
+.panel { display: flex; flex-direction: column; gap: 0.6rem; min-width: 0; outline: none }
+
+.box {
+  display: grid;
+  grid-template-columns: minmax(0, 1fr);
+  gap: 0.4rem;
+  padding: 0.7rem 0.9rem;
+  border: 1px solid transparent;
+  border-radius: 14px;
+  background: #23211f;
+
+  &.editing { border-color: #5aa9f5 }
+  header { display: flex; align-items: center; gap: 0.25rem; min-height: 1.9rem }
+  h2 { flex: 1; font-size: 1.15rem }
+}
+
+.control {
+  display: grid;
+  grid-template-columns: 3.6rem minmax(0, 1fr) 3.6rem;
+  align-items: center;
+  gap: 0.4rem;
+  min-height: 1.7rem;
+
+  > span { color: var(--muted-foreground) }
+  output { text-align: end; font-variant-numeric: tabular-nums }
+  .segmented { grid-column: 2 / -1; display: flex; width: 100% }
+  .segmented button { flex: 1 1 auto }
+  [aria-pressed="true"] { color: var(--gold) }
 }
 
 @media (max-width: 56rem) {

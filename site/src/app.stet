@@ -5,6 +5,7 @@ import ./state/bench
 import ./state/hand
 import ./views/board { Board }
 import ./views/guide_sheet { GuideSheet }
+import ./views/scoring_panel { ScoringPanel }
 import ./views/toolbar { ScoringBar }
 
 const config = site.Config {
@@ -12,11 +13,13 @@ const config = site.Config {
   wasm: ["site/src/baking/oven", "site/src/painting/painter"],
 }
 
-type Command = undo | redo | let_go
+type Command = undo | redo | remove | let_go
 
 const commands: List<shortcuts.Command<Command>> = [
   shortcuts.Command { id: Command.undo, label: "Undo", keys: "mod+z" },
   shortcuts.Command { id: Command.redo, label: "Redo", keys: "mod+shift+z" },
+  shortcuts.Command { id: Command.remove, label: "Remove", keys: "delete" },
+  shortcuts.Command { id: Command.remove, label: "Remove", keys: "backspace" },
   shortcuts.Command { id: Command.let_go, label: "Let go", keys: "escape" },
 ]
 
@@ -27,7 +30,8 @@ fn run(command: Command) {
   match command {
     :undo => bench.undo_change()
     :redo => bench.redo_change()
-    :let_go => {}
+    :remove => bench.remove_selected()
+    :let_go => bench.select(none)
   }
 }
 
@@ -42,6 +46,7 @@ view Page() {
         <Board/>
         <ScoringBar/>
       </div>
+      <div class="panel" tabindex="-1"><ScoringPanel/></div>
     </div>
     <GuideSheet/>
     <toasts.ToastList/>

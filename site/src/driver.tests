@@ -39,6 +39,8 @@ pub fn cut(tab: BrowserTab, from: (Int, Int), to: (Int, Int)) {
   tab.pointer_up()
 }
 
+pub fn tap(tab: BrowserTab, at: (Int, Int)) { cut(tab, at, at) }
+
 pub fn color_at(tab: BrowserTab, at: (Int, Int)) -> TestColor {
   wait(100ms)
   (x, y) = on_screen(tab, at)

@@ -2,7 +2,7 @@
 // work from this one list.
 import math { tau }
 import ./design { Blade, Depth, Design, Shape, Stroke }
-import ./geometry { Point, length, point, turned }
+import ./geometry { Point, distance_to_path, length, point, turned }
 import ./motifs { Part, sprigs }
 
 // More than this would be too many to number, or to cut before the dough slumps.
@@ -47,6 +47,12 @@ pub fn cuts_of(design: Design) -> List<Cut> {
 }
 
 pub fn is_overcrowded(design: Design) -> Bool { cuts_of(design).size > max_cuts }
+
+// The stroke that a tap here means, if one of its cuts is within a fingertip of it.
+pub fn stroke_near(cuts: [Cut], at: Point) -> Int? {
+  nearest = try cuts.min_by(cut => distance_to_path(cut.path, at))
+  if distance_to_path(nearest.path, at) < 8.0 { nearest.stroke } else { none }
+}
 
 fn drawn_path(shape: Shape, stroke: Stroke) -> List<Point> {
   stroke.trail.map(spot => shape.point_at(spot))

@@ -50,6 +50,13 @@ pub data Style {
   copies: Copies = 1,
 }
 
+// Leaves and wheat ears are decoration, and would run together at the depth of a main cut. So a
+// line that becomes one starts out shallow.
+pub fn Style.choose(edit self, motif: Motif) {
+  if @motif == :line and motif != :line { @blade.depth = min(@blade.depth, 3) }
+  @motif = motif
+}
+
 // A place as a share of the loaf's half width and half height, so that a design fits either shape.
 pub data Spot { x: Thousandths, y: Thousandths }
 

@@ -4,7 +4,7 @@ import storage
 import extra/undo
 import widgets/toasts
 import ../scoring/cuts { cuts_of, is_overcrowded, max_cuts }
-import ../scoring/design { Design, Stroke, Style, Trail }
+import ../scoring/design { Design, Proof, Shape, Stroke, Style, Trail }
 
 live saved =
   storage.slot("design", Design {}, from_text: read_design, on.outside_change: forget_past())
@@ -13,8 +13,21 @@ var history = undo.History<Design>.new(max_steps: 200)
 
 pub var next_style = Style {}
 
+// The position in the design of the stroke that's being edited.
+pub var selected: Int? = none
+
+// All that's done to a stroke while it's selected is one step for Undo, however far a slider goes.
+var is_step_open = false
+
 pub live design = @saved.value
 pub live cuts = cuts_of(@design)
+
+pub live style = if @selected is some(index) and @design.strokes.get(index) is some(stroke) {
+  stroke.style
+} else {
+  @next_style
+}
+
 pub live can_undo = @history.can_undo()
 pub live can_redo = @history.can_redo()
 
@@ -26,9 +39,13 @@ fn read_design(text: Str) -> Design? {
 fn save(changed: Design) { @saved.set(changed) }
 
 // Another tab has changed the design, and Undo mustn't erase its work.
-fn forget_past() { @history.clear() }
+fn forget_past() {
+  @history.clear()
+  select(none)
+}
 
-fn change(make_change: fn(edit Design)) {
+fn change(make_change: fn(edit Design), keeps_selection: Bool = false) {
+  if not keeps_selection { select(none) }
   var changed = copy @design
   make_change(edit changed)
   if changed == @design { return }
@@ -37,7 +54,8 @@ fn change(make_change: fn(edit Design)) {
     return
   }
 
-  @history.record(@design)
+  if not @is_step_open { @history.record(@design) }
+  @is_step_open = keeps_selection
   save(changed)
 }
 
@@ -48,12 +66,38 @@ pub fn cut_along(trail: Trail) {
 
 pub fn clear() { change(it => it.strokes.clear()) }
 
+pub fn set_shape(shape: Shape) { change(it => it.shape = shape) }
+
+pub fn set_proofing(proofing: Proof) { change(it => it.proofing = proofing) }
+
+pub fn select(stroke: Int?) {
+  @selected = stroke
+  @is_step_open = false
+}
+
+// Changes the selected stroke, or else the one that will be drawn next.
+pub fn restyle(make_change: fn(edit Style)) {
+  var changed = @style
+  make_change(edit changed)
+  if @selected is some(index) {
+    change(it => it.restyle(index, changed), keeps_selection: true)
+  } else {
+    @next_style = changed
+  }
+}
+
+pub fn remove_selected() {
+  if @selected is some(index) { change(it => it.remove(index)) }
+}
+
 pub fn undo_change() {
+  select(none)
   var earlier = copy @design
   if @history.undo(edit earlier) { save(earlier) }
 }
 
 pub fn redo_change() {
+  select(none)
   var later = copy @design
   if @history.redo(edit later) { save(later) }
 }

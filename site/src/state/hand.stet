@@ -1,5 +1,5 @@
 // The cut that's being made, from when the blade goes down until it's lifted.
-import ../scoring/cuts { Cut, cuts_of }
+import ../scoring/cuts { Cut, cuts_of, stroke_near }
 import ../scoring/design { Design, Stroke }
 import ../scoring/geometry { Point }
 import ../scoring/tracing { trail_of }
@@ -36,7 +36,11 @@ pub fn move(holder: Int, at: Point, is_ruled: Bool = false) {
 pub fn lift(holder: Int) {
   if @gesture?.holder != holder { return }
   held = @gesture.take() else return
-  if trail_of(bench.design.shape, held.track) is some(trail) { bench.cut_along(trail) }
+  if trail_of(bench.design.shape, held.track) is some(trail) {
+    bench.cut_along(trail)
+  } else {
+    bench.select(stroke_near(bench.cuts, held.track[0]))
+  }
 }
 
 pub fn cancel() { @gesture = none }

@@ -9,7 +9,7 @@ import ./pictures
 
 pub view Board() {
   task redraw {
-    restart on pictures.board, pictures.dough, bench.cuts, hand.pending
+    restart on pictures.board, pictures.dough, bench.cuts, bench.selected, hand.pending
 
     await next_draw()
     canvas = document.element("canvas#board")
@@ -39,6 +39,10 @@ fn draw(pen: CanvasRenderingContext2D) {
   pen.clear_rect(-board_width / 2.0, -board_height / 2.0, board_width, board_height)
   lay(pen, pictures.board)
   lay(pen, pictures.dough)
+  marks.draw_highlight(
+    pen,
+    bench.cuts.filter(cut => cut.stroke == bench.selected).map(cut => cut.path),
+  )
   for cut in bench.cuts + hand.pending { marks.draw_slit(pen, cut) }
 }
 

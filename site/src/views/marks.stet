@@ -41,3 +41,15 @@ fn beside(path: [Point], offset: F64) -> List<Point> {
     path[i] + left_of(heading_at(path, i)) * (offset * fullness)
   })
 }
+
+// A band of light along each of a stroke's cuts.
+pub fn draw_highlight(pen: Pen, paths: [List<Point>]) {
+  pen.stroke_style = "rgb(40 150 255 / 0.45)"
+  pen.line_width = 4.5
+  pen.line_cap = :round
+  pen.line_join = :round
+  for path in paths {
+    follow(pen, path)
+    pen.stroke()
+  }
+}

@@ -4,7 +4,7 @@ import ../state/bench
 
 pub view ScoringBar() {
   <div class="toolbar">
-    <p>"Drag across the dough to cut it."</p>
+    <p>"Drag across the dough to cut it. Tap a cut to change it."</p>
     <button class="ghost" disabled={not bench.can_undo} on.click={bench.undo_change()}>
       <Icon name={icons.undo_2}/>"Undo"
     </button>

@@ -1,0 +1,126 @@
+// The controls for the blade, the repeats and the dough.
+import ../scoring/design { Angle, Blade, Copies, Depth, Motif, Pairs, Proof, Shape, Side }
+import ../scoring/guide
+import ../state/bench
+import ./blade_picture { BladePicture }
+
+pub view ScoringPanel() {
+  <section class="box" class.editing={bench.selected is not none}>
+    <header>
+      if bench.selected is some(stroke) {
+        <h2 id="style-title">{guide.numbers_of(bench.cuts, stroke)}</h2>
+        <button class="small ghost" on.click={bench.remove_selected()}>"Remove"</button>
+        <button class="small" on.click={bench.select(none)}>"Done"</button>
+      } else {
+        <h2 id="style-title">"Your next cut"</h2>
+      }
+    </header>
+    <BladeControls blade={bench.style.blade}/>
+    <RepeatControls/>
+  </section>
+  <section class="box">
+    <Choices label="Loaf">
+      for shape in Shape.all {
+        <button aria-pressed={bench.design.shape == shape} on.click={bench.set_shape(shape)}>
+          {shape.label}
+        </button>
+      }
+    </Choices>
+    <Choices label="Proof">
+      for proofing in Proof.all {
+        <button
+          aria-pressed={bench.design.proofing == proofing}
+          on.click={bench.set_proofing(proofing)}
+        >
+          {proofing.label}
+        </button>
+      }
+    </Choices>
+  </section>
+}
+
+view BladeControls(blade: Blade) {
+  <BladePicture blade={blade}/>
+  <Slider
+    label="Depth"
+    unit=" mm"
+    low={1}
+    high={15}
+    amount={blade.depth}
+    on.slide={bench.restyle(it => it.blade.depth = value)}
+  />
+  <Slider
+    label="Angle"
+    unit="°"
+    low={20}
+    high={90}
+    step={5}
+    amount={blade.angle}
+    on.slide={bench.restyle(it => it.blade.angle = value)}
+  />
+  <Choices label="Ear on">
+    for side in Side.all {
+      <button
+        disabled={blade.is_upright()}
+        aria-pressed={blade.flap == side and not blade.is_upright()}
+        on.click={bench.restyle(it => it.blade.flap = side)}
+      >
+        "The {side.name}"
+      </button>
+    }
+  </Choices>
+}
+
+view RepeatControls() {
+  <Choices label="Cut as">
+    for motif in Motif.all {
+      <button
+        aria-pressed={bench.style.motif == motif}
+        on.click={bench.restyle(it => it.choose(motif))}
+      >
+        {motif.label}
+      </button>
+    }
+  </Choices>
+  if bench.style.motif != :line {
+    <Slider
+      label={if bench.style.motif == :leaf { "Veins" } else { "Grains" }}
+      unit=" pairs"
+      low={2}
+      high={10}
+      amount={bench.style.pairs}
+      on.slide={bench.restyle(it => it.pairs = value)}
+    />
+  }
+  <Slider
+    label="Around"
+    unit=" ×"
+    low={1}
+    high={8}
+    amount={bench.style.copies}
+    on.slide={bench.restyle(it => it.copies = value)}
+  />
+}
+
+view Slider(label: Str, unit: Str, low: Int, high: Int, amount: Int, on.slide: Int, step: Int = 1) {
+  <div class="control">
+    <span>{label}</span>
+    <input
+      type="range"
+      aria-label={label}
+      min={low}
+      max={high}
+      step={step}
+      value={amount}
+      on.input={on.slide(value)}
+    />
+    <output>"{amount}{unit}"</output>
+  </div>
+}
+
+view Choices(label: Str, children: view()) {
+  <div class="control">
+    <span>{label}</span>
+    <div class="segmented" role="group" aria-label={label}>children()</div>
+  </div>
+}

@@ -1,0 +1,76 @@
+import test_tabs { css }
+import ../driver { board_label, cut, is_floury, open_fresh_dough, tap }
+
+with test_tabs
+
+test "each cut keeps the blade that it was made with" {
+  set_time_limit(120s)
+  tab = open_fresh_dough()
+  cut(tab, (-50, -30), (50, -30))
+  tab.type("Depth", "4")
+  tab.type("Angle", "30")
+  tab.click("The right")
+  cut(tab, (-50, 30), (50, 30))
+  expect tab.texts(css("output")) == ["4 mm", "30°", "1 ×"]
+  expect tab.attribute(css(".blade-picture g"), "transform") == "rotate(-60) translate(0 4)"
+  expect tab.texts(css(".grip"))
+    == ["10 mm deep, blade upright", "4 mm deep, blade at 30°, tip toward you"]
+}
+
+test "a tapped cut can be repeated, and keeps its place in the order" {
+  set_time_limit(120s)
+  tab = open_fresh_dough()
+  cut(tab, (-40, -30), (40, -30))
+  cut(tab, (-50, 30), (50, 30))
+  tap(tab, (0, -28))
+  tab.click("Wheat ear")
+  tab.type("Grains", "2")
+  expect tab.texts(css("#style-title")) == ["Cuts 1–5"]
+  expect tab.texts(css("#guide strong")) == [
+    "Stem, 8.0 cm", "Grain, 1.7 cm", "Grain, 1.7 cm", "Grain, 1.4 cm", "Grain, 1.4 cm",
+    "Line, 10.0 cm",
+  ]
+  tab.click("Done")
+  expect tab.texts(css("output")) == ["10 mm", "90°", "1 ×"]
+  tab.click("Undo")
+  expect tab.texts(css("#guide strong")) == ["Line, 8.0 cm", "Line, 10.0 cm"]
+}
+
+test "removing a cut renumbers the rest, and doing it twice removes no other" {
+  set_time_limit(120s)
+  tab = open_fresh_dough()
+  cut(tab, (-40, -30), (40, -30))
+  cut(tab, (-50, 30), (50, 30))
+  tap(tab, (0, -30))
+  tab.click("Remove")
+  tab.press("delete")
+  expect tab.texts(css(".step-number, #guide strong")) == ["1", "Line, 10.0 cm"]
+
+  // Undo moves the cuts, so it lets go of the one that was chosen.
+  tap(tab, (0, 30))
+  tab.click("Undo")
+  expect tab.texts(css("#style-title")) == ["Your next cut"]
+}
+
+test "a cut that would overcrowd the loaf is refused, with the reason" {
+  set_time_limit(120s)
+  tab = open_fresh_dough()
+  tab.click("Leaf")
+  tab.type("Veins", "10")
+  tab.type("Around", "8")
+  cut(tab, (0, -10), (0, -80))
+  cut(tab, (5, -10), (30, -70))
+  expect board_label(tab) == "Floured dough with 184 cuts"
+  expect tab.is_visible("A loaf has room for 240 cuts. Remove some, or use fewer repeats.")
+}
+
+test "a design stretches to fit an oval loaf" {
+  set_time_limit(120s)
+  tab = open_fresh_dough()
+  cut(tab, (-50, 0), (50, 0))
+  expect not is_floury(tab, (-108, 0))
+  tab.click("Oval")
+  expect is_floury(tab, (-108, 0))
+  expect tab.texts(css(".summary, #guide strong"))
+    == ["Oval loaf, 26 × 16 cm · 1 cut", "Line, 13.0 cm"]
+}
