@@ -4,6 +4,7 @@ import test_tabs { BrowserTab, TestColor, css, open_tab, wait }
 pub fn open_fresh_dough() -> BrowserTab {
   tab = open_tab("/")
   tab.resize(1280, 900)
+  tab.click("Fresh dough")
   wait(100ms)
   tab
 }

@@ -5,9 +5,14 @@ import extra/undo
 import widgets/toasts
 import ../scoring/cuts { cuts_of, is_overcrowded, max_cuts }
 import ../scoring/design { Design, Proof, Shape, Stroke, Style, Trail }
+import ../scoring/patterns { Pattern }
 
-live saved =
-  storage.slot("design", Design {}, from_text: read_design, on.outside_change: forget_past())
+live saved = storage.slot(
+  "design",
+  Pattern.harvest.design(),
+  from_text: read_design,
+  on.outside_change: forget_past(),
+)
 
 var history = undo.History<Design>.new(max_steps: 200)
 
@@ -65,6 +70,8 @@ pub fn cut_along(trail: Trail) {
 }
 
 pub fn clear() { change(it => it.strokes.clear()) }
+
+pub fn start_from(pattern: Design) { change(it => it = pattern) }
 
 pub fn set_shape(shape: Shape) { change(it => it.shape = shape) }
 

@@ -3,6 +3,7 @@ import ../scoring/design { Angle, Blade, Copies, Depth, Motif, Pairs, Proof, Sha
 import ../scoring/guide
 import ../state/bench
 import ./blade_picture { BladePicture }
+import ./pattern_shelf { PatternShelf }
 
 pub view ScoringPanel() {
   <section class="box" class.editing={bench.selected is not none}>
@@ -37,6 +38,7 @@ pub view ScoringPanel() {
       }
     </Choices>
   </section>
+  <PatternShelf/>
 }
 
 view BladeControls(blade: Blade) {

@@ -1,0 +1,31 @@
+// The row of patterns to start from.
+import ../scoring/cuts { cuts_of }
+import ../scoring/design { Design }
+import ../scoring/patterns { Pattern }
+import ../state/bench
+import ./svg { svg_points }
+
+pub view PatternShelf() {
+  <section class="box">
+    <h2>"Start from a classic"</h2>
+    <div class="shelf">
+      for pattern in Pattern.all {
+        <button class="plain" on.click={bench.start_from(pattern.design())}>
+          <Sketch design={pattern.design()}/>
+          {pattern.label}
+        </button>
+      }
+    </div>
+  </section>
+}
+
+view Sketch(design: Design) {
+  reach = design.shape.half_width
+
+  <svg viewBox="{-reach} {-reach} {2.0 * reach} {2.0 * reach}" aria-hidden="true">
+    <ellipse rx={reach} ry={design.shape.half_height}/>
+    for i, cut in cuts_of(design) key i {
+      <polyline points={svg_points(cut.path)} stroke-width={cut.blade.depth}/>
+    }
+  </svg>
+}
