@@ -4,6 +4,7 @@ import math { tau }
 import shading { Rgb, Vec2, fract, noise, rgb, saturate, smoothstep, vec2, vec3 }
 import ../baking/loaf { Loaf }
 import ./frame { Frame }
+import ./gashes { place_of_each_pixel }
 import ./surface { Surface }
 
 const shadow_color = rgb(0.03, 0.02, 0.02)
@@ -40,7 +41,7 @@ fn board_color(at: Vec2) -> Rgb {
 // Around the loaf, the picture is clear apart from its shadow.
 export fn paint_loaf(loaf: Loaf, frame: Frame) -> List<u8> {
   reaches = reach_of_each_pixel(loaf, frame)
-  surfaces = surface_of_each_pixel(frame, reaches)
+  surfaces = surface_of_each_pixel(loaf, frame, reaches)
   shade = shade_of_each_pixel(frame, surfaces)
   var bytes = List<u8>()
   for pixel, reach in reaches {
@@ -66,10 +67,12 @@ fn reach_of_each_pixel(loaf: Loaf, frame: Frame) -> List<F32> {
   })
 }
 
-fn surface_of_each_pixel(frame: Frame, reaches: [F32]) -> List<Surface> {
+fn surface_of_each_pixel(loaf: Loaf, frame: Frame, reaches: [F32]) -> List<Surface> {
+  places = place_of_each_pixel(loaf.gashes, frame)
   List.filled_by(frame.pixel_count(), pixel => {
     if reaches[pixel] > 1.02 { return Surface { height: 0, color: shadow_color } }
-    surface.surface(frame.position(pixel % frame.columns, pixel / frame.columns), reaches[pixel])
+    at = frame.position(pixel % frame.columns, pixel / frame.columns)
+    surface.surface(loaf, at, reaches[pixel], places[pixel])
   })
 }
 

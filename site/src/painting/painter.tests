@@ -1,3 +1,7 @@
+import ../baking/oven
+import ../scoring/design { Design }
+import ../scoring/samples { across }
+
 const small = Frame { columns: 324, rows: 270 }
 
 // The red, green, blue and opacity at a place that's given in millimeters.
@@ -12,4 +16,17 @@ test "raw dough is pale, and covers just its own shape" {
   expect pixel_at(picture, 0, 0).all(level => level > 170)
   expect pixel_at(picture, -126, 0)[3] == 255 and pixel_at(picture, 0, -76)[3] == 255
   expect pixel_at(picture, -145, 0)[3] == 0 and pixel_at(picture, 0, -92)[3] == 0
+}
+
+// Flour is nearly gray, and baked dough is far redder than it's blue.
+fn is_brown(pixel: [Int]) -> Bool { pixel[0] > 2 * pixel[2] }
+
+test "a bloom is painted as wide as it's measured, with a dark ridge on the side of its ear" {
+  loaf = Loaf.at(oven.bake(Design { proofing: :tired, strokes: [across(0, angle: 30)] }), 40.0)
+  picture = paint_loaf(loaf, small)
+  half = (loaf.gashes[0].widest() / 2.0).to_int_clamped()
+  for y in 1 - half..half - 1 { expect is_brown(pixel_at(picture, 0, y)) }
+  expect not is_brown(pixel_at(picture, 0, half + 4))
+    and not is_brown(pixel_at(picture, 0, -half - 9))
+  expect pixel_at(picture, 0, -half - 2)[0] < pixel_at(picture, 0, half - 6)[0]
 }
