@@ -44,8 +44,8 @@ h1, h2 { font-family: var(--font-heading); font-weight: 500; letter-spacing: 0 }
   width: 100%;
   height: auto;
   background: #24292c;
-  cursor: crosshair;
-  touch-action: none;
+
+  &.cuttable { cursor: crosshair; touch-action: none }
 }
 
 .toolbar {
@@ -57,7 +57,12 @@ h1, h2 { font-family: var(--font-heading); font-weight: 500; letter-spacing: 0 }
   padding: 0.4rem 0.6rem 0.4rem 1rem;
 
   p { flex: 1 1 14rem; color: var(--gold) }
+  .play { min-width: 5.8rem; justify-content: start }
+  [type="range"] { flex: 1 1 8rem; width: auto }
+  output { min-width: 4rem; text-align: center; font-variant-numeric: tabular-nums }
 }
+
+.oven-door { width: 100%; min-height: 2.9rem; border-radius: 14px; font-size: 1.1rem; font-weight: 600 }
 
 .panel { display: flex; flex-direction: column; gap: 0.6rem; min-width: 0; outline: none }
 

@@ -1,12 +1,14 @@
+import icons { Icon }
 import site
 import widgets/shortcuts
 import widgets/toasts
+import ./state/baking
 import ./state/bench
 import ./state/hand
 import ./views/board { Board }
 import ./views/guide_sheet { GuideSheet }
 import ./views/scoring_panel { ScoringPanel }
-import ./views/toolbar { ScoringBar }
+import ./views/toolbar { OvenBar, ScoringBar }
 
 const config = site.Config {
   base: "./",
@@ -26,6 +28,7 @@ const commands: List<shortcuts.Command<Command>> = [
 var listener = shortcuts.Listener()
 
 fn run(command: Command) {
+  if baking.is_in_oven { return }
   hand.cancel()
   match command {
     :undo => bench.undo_change()
@@ -33,6 +36,12 @@ fn run(command: Command) {
     :remove => bench.remove_selected()
     :let_go => bench.select(none)
   }
+}
+
+fn put_in_oven() {
+  hand.cancel()
+  bench.select(none)
+  baking.start()
 }
 
 view Page() {
@@ -44,11 +53,28 @@ view Page() {
       </header>
       <div class="stage">
         <Board/>
-        <ScoringBar/>
+        if baking.is_in_oven { <OvenBar/> } else { <ScoringBar/> }
       </div>
-      <div class="panel" tabindex="-1"><ScoringPanel/></div>
+      <div class="panel" tabindex="-1">
+        <OvenDoor/>
+        if not baking.is_in_oven { <ScoringPanel/> }
+      </div>
     </div>
     <GuideSheet/>
     <toasts.ToastList/>
   </main>
+}
+
+// This is one button, so that it keeps the focus as the loaf goes in and out.
+view OvenDoor() {
+  <button
+    class="primary oven-door"
+    on.click={if baking.is_in_oven { baking.stop() } else { put_in_oven() }}
+  >
+    if baking.is_in_oven {
+      <Icon name={icons.slice}/>"Back to the dough"
+    } else {
+      <Icon name={icons.flame}/>"Bake it"
+    }
+  </button>
 }

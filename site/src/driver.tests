@@ -42,6 +42,12 @@ pub fn cut(tab: BrowserTab, from: (Int, Int), to: (Int, Int)) {
 
 pub fn tap(tab: BrowserTab, at: (Int, Int)) { cut(tab, at, at) }
 
+pub fn bake_at_once(tab: BrowserTab) {
+  tab.set_reduced_motion(true)
+  tab.click("Bake it")
+  wait(1s)
+}
+
 pub fn color_at(tab: BrowserTab, at: (Int, Int)) -> TestColor {
   wait(100ms)
   (x, y) = on_screen(tab, at)
@@ -49,5 +55,10 @@ pub fn color_at(tab: BrowserTab, at: (Int, Int)) -> TestColor {
 }
 
 pub fn is_floury(tab: BrowserTab, at: (Int, Int)) -> Bool { color_at(tab, at).b > 130 }
+
+pub fn is_brown(tab: BrowserTab, at: (Int, Int)) -> Bool {
+  color = color_at(tab, at)
+  color.r > 2 * color.b
+}
 
 pub fn board_label(tab: BrowserTab) -> Text { tab.name_of(css("#board")) }

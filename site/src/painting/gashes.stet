@@ -44,7 +44,8 @@ fn measure_from(gash: Gash, frame: Frame, edit places: List<Place>) -> List<Int>
     for row in top..=bottom {
       for column in left..=right {
         pixel = row * frame.columns + column
-        place = stretch.place_within(frame.position(column, row), places[pixel].across) else continue
+        place =
+          stretch.place_within(frame.position(column, row), places[pixel].across) else continue
         if places[pixel].half_width == 0 { touched.push(pixel) }
         places[pixel] = place
       }
@@ -57,7 +58,15 @@ fn measure_from(gash: Gash, frame: Frame, edit places: List<Place>) -> List<Int>
 }
 
 // The part of a gash between two ribs. Each pair has a value for its start and one for its end.
-data Stretch { start: Vec2, span: Vec2, toward_ear: Vec2, along: F32, half_widths: (F32, F32), ears: (F32, F32), is_torn: Bool }
+data Stretch {
+  start: Vec2,
+  span: Vec2,
+  toward_ear: Vec2,
+  along: F32,
+  half_widths: (F32, F32),
+  ears: (F32, F32),
+  is_torn: Bool,
+}
 
 fn Stretch.between(gash: Gash, from: Rib, to: Rib, along: F64) -> Stretch {
   Stretch {
@@ -85,7 +94,15 @@ fn Stretch.place_within(self, at: Vec2, limit: F32) -> Place? {
   across = offset.length().copysign(offset.dot(@toward_ear))
   half_width = shading.mix(@half_widths.0, @half_widths.1, fraction)
   past_lip = across.abs() - half_width
-  ear = shading.mix(@ears.0, @ears.1, fraction) * smoothstep(-half_width, half_width, offset.dot(@toward_ear.normalize_or_zero()))
+  ear = shading.mix(@ears.0, @ears.1, fraction)
+    * smoothstep(-half_width, half_width, offset.dot(@toward_ear.normalize_or_zero()))
   lift = ear * saturate(1 - max(past_lip, 0) / flap_width(ear)).powi(2)
-  Place { past_lip, along: @along + @span.length() * fraction, across, half_width, lift, is_torn: @is_torn }
+  Place {
+    past_lip,
+    along: @along + @span.length() * fraction,
+    across,
+    half_width,
+    lift,
+    is_torn: @is_torn,
+  }
 }

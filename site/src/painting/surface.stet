@@ -1,6 +1,6 @@
 // The height and color of the loaf at one place, before any light falls on it.
-import extra/perlin { CellularNoise }
 import shading { Rgb, Vec2, mix, noise, rgb, saturate, sin, smoothstep, vec2 }
+import extra/perlin { CellularNoise }
 import ../baking/loaf { Loaf }
 import ./gashes { Place }
 
@@ -29,10 +29,16 @@ pub fn surface(loaf: Loaf, at: Vec2, reach: F32, place: Place) -> Surface {
   openness = smoothstep(0.2, -0.2, past_lip)
 
   var found = Surface { height: 0, color: raw_flour }
-  if openness < 1 { found = crust(on_dough, reach, Place { ..place, past_lip }, heat) }
+  if openness < 1 {
+    found = crust(on_dough, reach, Place { ..place, past_lip }, heat)
+  }
+
   if openness > 0 {
     inside = bloom(at, Place { ..place, past_lip }, heat)
-    found = Surface { height: mix(found.height, inside.height, openness), color: found.color.mix(inside.color, openness) }
+    found = Surface {
+      height: mix(found.height, inside.height, openness),
+      color: found.color.mix(inside.color, openness),
+    }
   }
 
   Surface { ..found, height: found.height + dome(reach) + 1.4 * noise(on_dough / 24) }
@@ -43,7 +49,12 @@ fn dome(reach: F32) -> F32 { 52 * (1.03 - min(reach * reach, 1)).sqrt() }
 // A fine cut keeps the blade's clean edge, a wide one frays a little, and a tear is jagged.
 fn raggedness(at: Vec2, place: Place) -> F32 {
   if place.past_lip.abs() > 9 { return 0 }
-  roughness = if place.is_torn { min(0.9 * place.half_width, 5) } else { min(0.25 * place.half_width, 0.9) }
+  roughness = if place.is_torn {
+    min(0.9 * place.half_width, 5)
+  } else {
+    min(0.25 * place.half_width, 0.9)
+  }
+
   roughness * (noise(at / 5) + 0.45 * noise(at / 1.5) - 0.72)
 }
 
@@ -55,8 +66,12 @@ fn crust(at: Vec2, reach: F32, place: Place, heat: F32) -> Surface {
   ridge_width = 0.35 + min(0.22 * place.half_width, 1.8) + 0.5 * place.lift
   ridge = smoothstep(ridge_width * (0.8 + 0.7 * bumps), 0, place.past_lip)
   cover = flour(at, reach, rings, heat) * saturate(1 - 1.5 * ridge)
-  color = browned(heat * (0.7 + 0.1 * bumps + 0.2 * ridge * ridge)).mix(raw_flour.mix(toasted_flour, heat), cover)
-  Surface { height: 0.22 * bumps - 0.22 * rings + place.lift + min(0.2 * ridge_width, 0.5) * ridge, color }
+  color = browned(heat * (0.7 + 0.1 * bumps + 0.2 * ridge * ridge))
+    .mix(raw_flour.mix(toasted_flour, heat), cover)
+  Surface {
+    height: 0.22 * bumps - 0.22 * rings + place.lift + min(0.2 * ridge_width, 0.5) * ridge,
+    color,
+  }
 }
 
 // The coils of the proofing basket press grooves into the dough, which hold more flour.
@@ -82,7 +97,8 @@ fn flour(at: Vec2, reach: F32, rings: F32, heat: F32) -> F32 {
 fn bloom(at: Vec2, place: Place, heat: F32) -> Surface {
   lumps = noise(at / 5.5)
   along = place.along + 2.6 * lumps
-  strands = 0.6 * noise(vec2(along * 0.55, place.across * 0.13)) + 0.4 * noise(vec2(along * 1.5, place.across * 0.3))
+  strands = 0.6 * noise(vec2(along * 0.55, place.across * 0.13))
+    + 0.4 * noise(vec2(along * 1.5, place.across * 0.3))
   pores = smoothstep(0.7, 0.92, noise(vec2(along * 0.7 + 31, place.across * 0.33)))
   tide_lines = noise(vec2(along * 0.05, place.past_lip * 0.45 + lumps))
 
@@ -90,7 +106,8 @@ fn bloom(at: Vec2, place: Place, heat: F32) -> Surface {
   wideness = smoothstep(0.8, 5, place.half_width)
   sheltered = smoothstep(-0.5, 1, place.across / place.half_width) * smoothstep(0, 3, place.lift)
   exposure = smoothstep(0, 7, -place.past_lip)
-  toast = 0.26 + 0.16 * exposure + 0.24 * strands + 0.14 * tide_lines - 0.24 * sheltered + 0.12 * pores
+  toast =
+    0.26 + 0.16 * exposure + 0.24 * strands + 0.14 * tide_lines - 0.24 * sheltered + 0.12 * pores
   relief = 0.75 * strands + 0.6 * tide_lines + 0.9 * lumps - 0.45 * pores + 1.6 * exposure
   Surface {
     height: wideness * relief - min(0.7 * place.half_width, 3.4),

@@ -3,6 +3,7 @@ import ../scoring/cuts { Cut, cuts_of, stroke_near }
 import ../scoring/design { Design, Stroke }
 import ../scoring/geometry { Point }
 import ../scoring/tracing { trail_of }
+import ./baking
 import ./bench
 
 // `holder` is the id of the pointer that has the blade, so that a second finger can't jog it.
@@ -23,7 +24,7 @@ fn pending_cuts() -> List<Cut> {
 }
 
 pub fn press(holder: Int, at: Point) {
-  if @gesture is none { @gesture = Gesture { holder, track: [at] } }
+  if @gesture is none and not baking.is_in_oven { @gesture = Gesture { holder, track: [at] } }
 }
 
 pub fn move(holder: Int, at: Point, is_ruled: Bool = false) {

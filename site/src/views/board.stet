@@ -1,7 +1,9 @@
 // The canvas that shows the loaf on its board, and takes the cuts.
 import browser
+import ../baking/oven { bake_minutes }
 import ../painting/frame { board_height, board_width, sharp }
 import ../scoring/geometry { Point, point }
+import ../state/baking
 import ../state/bench
 import ../state/hand
 import ./marks
@@ -9,7 +11,12 @@ import ./pictures
 
 pub view Board() {
   task redraw {
-    restart on pictures.board, pictures.dough, bench.cuts, bench.selected, hand.pending
+    restart on pictures.board,
+      pictures.dough,
+      bench.cuts,
+      bench.selected,
+      hand.pending,
+      pictures.baked
 
     await next_draw()
     canvas = document.element("canvas#board")
@@ -21,7 +28,8 @@ pub view Board() {
     width={sharp.columns}
     height={sharp.rows}
     role="img"
-    aria-label="Floured dough with {bench.cuts.size.with_noun("cut", "cuts")}"
+    aria-label="{if baking.is_in_oven { "A baking loaf" } else { "Floured dough" }} with {bench.cuts.size.with_noun("cut", "cuts")}"
+    class.cuttable={not baking.is_in_oven}
     on.pointerdown={if event.button == 0 { hand.press(event.id, position_of(event)) }}
     on.pointermove={hand.move(event.id, position_of(event), is_ruled: event.shift)}
     on.pointerup={hand.lift(event.id)}
@@ -38,6 +46,19 @@ fn draw(pen: CanvasRenderingContext2D) {
   pen.set_transform(scale, 0, 0, scale, sharp.columns / 2, sharp.rows / 2)
   pen.clear_rect(-board_width / 2.0, -board_height / 2.0, board_width, board_height)
   lay(pen, pictures.board)
+  if baking.bake is not none and pictures.baked is not none {
+    draw_bake(pen)
+  } else {
+    draw_dough(pen)
+  }
+}
+
+fn draw_bake(pen: CanvasRenderingContext2D) {
+  lay(pen, pictures.baked)
+  marks.draw_oven_glow(pen, baking.minute / bake_minutes)
+}
+
+fn draw_dough(pen: CanvasRenderingContext2D) {
   lay(pen, pictures.dough)
   marks.draw_highlight(
     pen,

@@ -1,6 +1,7 @@
 // The lines that are drawn over the picture of the loaf. The pen counts in millimeters.
 import browser
 import math { pi }
+import ../painting/frame { board_height, board_width }
 import ../scoring/cuts { Cut }
 import ../scoring/geometry { Point, heading_at, left_of, point, resampled }
 
@@ -52,4 +53,14 @@ pub fn draw_highlight(pen: Pen, paths: [List<Point>]) {
     follow(pen, path)
     pen.stroke()
   }
+}
+
+// The oven's light comes up as the loaf goes in, and is gone when `progress` reaches 1.
+pub fn draw_oven_glow(pen: Pen, progress: F64) {
+  strength = min(8.0 * min(progress, 1.0 - progress), 1.0)
+  glow = pen.create_radial_gradient(0, 0, 70, 0, 0, 220)
+  glow.add_color_stop(0, "rgb(255 140 40 / {0.06 * strength})")
+  glow.add_color_stop(1, "rgb(235 75 5 / {0.5 * strength})")
+  pen.fill_style = glow
+  pen.fill_rect(-board_width / 2.0, -board_height / 2.0, board_width, board_height)
 }

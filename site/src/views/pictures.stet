@@ -2,12 +2,14 @@
 import browser
 import worker
 import ../baking/loaf { Loaf }
-import ../painting/frame { Frame, sharp }
+import ../painting/frame { Frame, rough, sharp }
 import ../painting/painter
+import ../state/baking
 import ../state/bench
 
 pub var board: OffscreenCanvas? = none
 pub var dough: OffscreenCanvas? = none
+pub var baked: OffscreenCanvas? = none
 
 fn picture_of(bytes: [u8], frame: Frame) -> OffscreenCanvas {
   picture = OffscreenCanvas(frame.columns, frame.rows)
@@ -31,4 +33,21 @@ task paint_dough {
   restart on bench.design.shape
 
   @dough = await paint(Loaf.raw(bench.design.shape), sharp)
+}
+
+// Paints rough pictures as fast as it can while the clock moves, and a sharp one when it stops.
+task paint_bake {
+  restart on baking.bake is none
+
+  @baked = none
+  loop {
+    minute = baking.minute
+    loaf = Loaf.at(baking.bake else return, minute)
+    @baked = await paint(loaf, rough)
+    if baking.minute != minute { continue }
+    if not baking.is_playing { await sleep(120ms) }
+    if not baking.is_playing and baking.minute == minute { @baked = await paint(loaf, sharp) }
+    was_playing = baking.is_playing
+    await until baking.minute != minute or baking.is_playing != was_playing
+  }
 }

@@ -1,5 +1,7 @@
 // The strip of controls under the board.
 import icons { Icon }
+import ../baking/oven { bake_minutes }
+import ../state/baking
 import ../state/bench
 
 pub view ScoringBar() {
@@ -14,5 +16,34 @@ pub view ScoringBar() {
     <button class="ghost" disabled={bench.cuts.is_empty()} on.click={bench.clear()}>
       <Icon name={icons.eraser}/>"Fresh dough"
     </button>
+  </div>
+}
+
+pub view OvenBar() {
+  <div class="toolbar">
+    <button
+      class="ghost play"
+      disabled={baking.bake is none}
+      on.click={if baking.is_playing { baking.pause() } else { baking.play() }}
+    >
+      if baking.is_playing {
+        <Icon name={icons.pause}/>"Pause"
+      } else if baking.is_done {
+        <Icon name={icons.rotate_ccw}/>"Replay"
+      } else {
+        <Icon name={icons.play}/>"Play"
+      }
+    </button>
+    <input
+      type="range"
+      aria-label="Minutes in the oven"
+      min="0"
+      max={bake_minutes}
+      step="0.5"
+      disabled={baking.bake is none}
+      value={baking.minute}
+      on.input={baking.skip_to(value)}
+    />
+    <output aria-live="off">"{baking.minute.floor()} min"</output>
   </div>
 }

@@ -1,0 +1,71 @@
+// The bake that's being watched. This only ever reads the design.
+import worker
+import ../baking/oven { Bake, bake_minutes, rising_minutes }
+import ./bench
+
+pub var is_in_oven = false
+
+// This is none until the bake has been worked out.
+pub var bake: Bake? = none
+
+pub var minute = 0.0
+pub var is_playing = false
+
+pub live is_done = @minute == bake_minutes
+
+pub fn start() { @is_in_oven = true }
+
+pub fn stop() {
+  @is_in_oven = false
+  forget_bake()
+}
+
+fn forget_bake() {
+  @bake = none
+  skip_to(0.0)
+}
+
+pub fn play() {
+  if @is_done { @minute = 0.0 }
+  @is_playing = true
+}
+
+pub fn pause() { @is_playing = false }
+
+pub fn skip_to(chosen_minute: F64) {
+  pause()
+  @minute = chosen_minute
+}
+
+task work_out_bake {
+  run while @is_in_oven
+  restart on bench.design
+
+  forget_bake()
+  design = bench.design
+  @bake = await worker.run(() => oven.bake(design)) else oven.bake(design)
+  if Window.matches_media("(prefers-reduced-motion: reduce)") {
+    skip_to(bake_minutes)
+  } else {
+    play()
+  }
+}
+
+task run_clock {
+  run while @is_playing
+
+  var last_frame = await Window.next_frame()
+  while not @is_done {
+    now = await Window.next_frame()
+
+    // A hidden tab gets no frames, so a long gap counts as a short one.
+    seconds = min(now - last_frame, 500.0) / 1000.0
+    last_frame = now
+
+    // The rise is the part worth watching, so the browning goes by faster.
+    minutes_a_second = if @minute < rising_minutes { 6.0 } else { 11.0 }
+    @minute = min(@minute + seconds * minutes_a_second, bake_minutes)
+  }
+
+  pause()
+}
