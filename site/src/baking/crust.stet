@@ -1,4 +1,5 @@
 // The crust of one loaf: which of its springs are whole, and how strained they are.
+import math { pi }
 import ../scoring/cuts { Cut }
 import ../scoring/design { Blade, Shape }
 import ../scoring/geometry { Point, length }
@@ -48,7 +49,9 @@ fn Crust.score(edit self, cut: Cut) {
   crossings = @mesh.crossings(cut.path)
   cut_length = length(cut.path)
   for crossing in crossings {
-    slack = slack_for(depth_reached(cut.blade), min(crossing.along, cut_length - crossing.along))
+    // The hand swings through an arc, so a cut has its full depth only in the middle.
+    depth = depth_reached(cut.blade) * (pi * crossing.along / cut_length).sin().abs().pow(0.6)
+    slack = slack_for(depth, min(crossing.along, cut_length - crossing.along))
     if slack > @links[crossing.spring].slack() {
       @links[crossing.spring] = :open(@cut_springs.size, slack)
     }
@@ -64,7 +67,7 @@ fn depth_reached(blade: Blade) -> F64 {
 
 // A seam is shallower toward its ends, where the blade went in and came out.
 fn slack_for(depth: F64, distance_from_end: F64) -> F64 {
-  0.15 * (0.55 * distance_from_end + 0.8).clamp(0.0, depth).powi(3)
+  0.22 * (0.55 * distance_from_end + 0.8).clamp(0.0, depth).powi(3)
 }
 
 fn Link.slack(self) -> F64 {

@@ -8,7 +8,7 @@ import ./oven { Bake, Stage, bake_minutes, rise_at }
 const outline_points = 96
 
 // Most of the crust's stretch goes into height. This share of it shows from above.
-const spread = 0.2
+const spread = 0.15
 
 // Half of a gash's width lies to each side of `at`.
 pub data Rib { at: Point, width: F64 }

@@ -86,7 +86,7 @@ fn shade_of_each_pixel(frame: Frame, surfaces: [Surface]) -> List<F32> {
 
   List.filled_by(
     surfaces.size,
-    pixel => smoothstep(0, 3, shadow_tops[pixel] - surfaces[pixel].height),
+    pixel => smoothstep(0, 5, shadow_tops[pixel] - surfaces[pixel].height),
   )
 }
 
@@ -96,7 +96,7 @@ fn lit(frame: Frame, surfaces: [Surface], pixel: Int, shade: F32) -> Rgb {
   normal = vec3(to_left.height - here.height, above.height - here.height, frame.pixel_size())
     .normalize_or_zero()
   direct = saturate(normal.dot(vec3(-0.46, -0.46, 0.76))) * (1 - 0.8 * shade)
-  here.color * (rgb(0.5, 0.45, 0.41) * (0.5 + 0.5 * normal.z) + rgb(0.6, 0.63, 0.65) * direct)
+  here.color * (rgb(0.57, 0.47, 0.4) * (0.5 + 0.5 * normal.z) + rgb(0.52, 0.61, 0.67) * direct)
 }
 
 // The shadow hugs the loaf, and stretches further on the side away from the light.

@@ -10,9 +10,9 @@ const toasted_flour = rgb(0.94, 0.87, 0.75)
 // The colors that dough goes through, from raw to nearly burnt.
 const browns = [
   rgb(0.76, 0.64, 0.48),
-  rgb(0.93, 0.72, 0.4),
-  rgb(0.76, 0.44, 0.16),
-  rgb(0.47, 0.21, 0.07),
+  rgb(0.95, 0.77, 0.5),
+  rgb(0.74, 0.46, 0.2),
+  rgb(0.45, 0.22, 0.09),
   rgb(0.19, 0.08, 0.04),
 ]
 
@@ -23,7 +23,7 @@ pub data Surface { height: F32, color: Rgb }
 // `reach` is 0 in the middle of the loaf and 1 at its edge.
 pub fn surface(loaf: Loaf, at: Vec2, reach: F32, place: Place) -> Surface {
   // The crust's markings spread with it as it rises.
-  on_dough = at / (1 + 0.25 * F32(loaf.tension))
+  on_dough = at / (1 + 0.2 * F32(loaf.tension))
   heat = smoothstep(0.15, 1, F32(loaf.baked))
   past_lip = place.past_lip + raggedness(at, place)
   openness = smoothstep(0.2, -0.2, past_lip)
@@ -55,7 +55,7 @@ fn raggedness(at: Vec2, place: Place) -> F32 {
     min(0.25 * place.half_width, 0.9)
   }
 
-  roughness * (noise(at / 5) + 0.45 * noise(at / 1.5) - 0.72)
+  roughness * (1.1 * noise(at / 13) + 0.7 * noise(at / 5) + 0.3 * noise(at / 1.5) - 1.05)
 }
 
 fn crust(at: Vec2, reach: F32, place: Place, heat: F32) -> Surface {
@@ -63,10 +63,10 @@ fn crust(at: Vec2, reach: F32, place: Place, heat: F32) -> Surface {
   bumps = noise(at / 3.5)
 
   // The lip of a gash stands up, sheds its flour and catches the heat.
-  ridge_width = 0.35 + min(0.22 * place.half_width, 1.8) + 0.5 * place.lift
+  ridge_width = 0.35 + min(0.22 * place.half_width, 1.8) + 0.9 * place.lift
   ridge = smoothstep(ridge_width * (0.8 + 0.7 * bumps), 0, place.past_lip)
-  cover = flour(at, reach, rings, heat) * saturate(1 - 1.5 * ridge)
-  color = browned(heat * (0.7 + 0.1 * bumps + 0.2 * ridge * ridge))
+  cover = flour(at, reach, rings, heat) * saturate(1 - ridge * (0.9 + 1.2 * noise(at * 1.6)))
+  color = browned(heat * (0.68 + 0.12 * bumps + 0.22 * ridge.powi(4)))
     .mix(raw_flour.mix(toasted_flour, heat), cover)
   Surface {
     height: 0.22 * bumps - 0.22 * rings + place.lift + min(0.2 * ridge_width, 0.5) * ridge,
@@ -107,10 +107,11 @@ fn bloom(at: Vec2, place: Place, heat: F32) -> Surface {
   sheltered = smoothstep(-0.5, 1, place.across / place.half_width) * smoothstep(0, 3, place.lift)
   exposure = smoothstep(0, 7, -place.past_lip)
   toast =
-    0.26 + 0.16 * exposure + 0.24 * strands + 0.14 * tide_lines - 0.24 * sheltered + 0.12 * pores
+    0.16 + 0.2 * exposure + 0.3 * strands + 0.24 * tide_lines - 0.24 * sheltered + 0.12 * pores
   relief = 0.75 * strands + 0.6 * tide_lines + 0.9 * lumps - 0.45 * pores + 1.6 * exposure
   Surface {
-    height: wideness * relief - min(0.7 * place.half_width, 3.4),
+    height: wideness * relief * (if place.is_torn { 1.9 } else { 1 })
+      - min(0.7 * place.half_width, 3.4),
     color: browned(heat * mix(0.56 + 0.2 * strands, toast, wideness)),
   }
 }
