@@ -94,6 +94,34 @@ h1, h2 { font-family: var(--font-heading); font-weight: 500; letter-spacing: 0 }
   [aria-pressed="true"] { color: var(--gold) }
 }
 
+.verdict {
+  [role="status"] { min-height: 4.6rem }
+  [role="status"] p { color: var(--muted-foreground) }
+  h2 { font-size: 1.5rem; color: var(--gold) }
+  &.burst h2 { color: #ff8f70 }
+}
+
+.bar {
+  height: 0.3rem;
+  overflow: hidden;
+  border-radius: 1rem;
+  background: #3b3631;
+
+  div { height: 100%; background: var(--gold) }
+}
+
+.blooms {
+  max-height: 19rem;
+  --row-background: #23211f;
+
+  th, td { padding-inline: 0.35rem }
+  tr > :first-child, th:first-child * { text-align: start; justify-content: start; flex-direction: row }
+  small { display: block; color: var(--muted-foreground) }
+  [aria-pressed="true"] { color: #7dbdfb }
+}
+
+.takeaways { display: flex; gap: 0.6rem; > * { flex: 1 } }
+
 @media (max-width: 56rem) {
   .kitchen { grid-template-columns: minmax(0, 40rem); padding: 0.75rem 0.75rem 2rem }
   .kitchen > header h1 { font-size: 1.6rem }

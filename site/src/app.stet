@@ -7,6 +7,7 @@ import ./state/bench
 import ./state/hand
 import ./views/board { Board }
 import ./views/guide_sheet { GuideSheet }
+import ./views/oven_panel { OvenPanel }
 import ./views/scoring_panel { ScoringPanel }
 import ./views/toolbar { OvenBar, ScoringBar }
 
@@ -57,7 +58,7 @@ view Page() {
       </div>
       <div class="panel" tabindex="-1">
         <OvenDoor/>
-        if not baking.is_in_oven { <ScoringPanel/> }
+        if baking.is_in_oven { <OvenPanel/> } else { <ScoringPanel/> }
       </div>
     </div>
     <GuideSheet/>

@@ -1,7 +1,7 @@
 // The loaf as it looks at one moment of a bake.
 import math { tau }
 import ../scoring/design { Blade, Shape }
-import ../scoring/geometry { Point, point }
+import ../scoring/geometry { Point, distance, point }
 import ./opening { Opening }
 import ./oven { Bake, Stage, bake_minutes, rise_at }
 
@@ -26,11 +26,14 @@ pub fn Loaf.raw(shape: Shape) -> Loaf {
 pub fn Loaf.at(bake: Bake, minute: F64) -> Loaf {
   stage = stage_at(bake, minute)
   tension = tension_at(bake, minute)
-  gashes = List.filled_by(stage.openings.size, seam => {
-    gash(stage.openings[seam], tension, bake.cuts.get(seam)?.blade)
-  })
-
+  gashes = gashes_at(bake, minute)
   Loaf { outline: outline(bake, stage, tension), gashes, baked: minute / bake_minutes, tension }
+}
+
+pub fn gashes_at(bake: Bake, minute: F64) -> List<Gash> {
+  openings = stage_at(bake, minute).openings
+  tension = tension_at(bake, minute)
+  List.filled_by(openings.size, seam => gash(openings[seam], tension, bake.cuts.get(seam)?.blade))
 }
 
 pub fn stage_at(bake: Bake, minute: F64) -> read Stage {
@@ -60,6 +63,15 @@ fn gash(opening: Opening, tension: F64, cut_by: Blade?) -> Gash {
 }
 
 pub fn Gash.widest(self) -> F64 { @ribs.map(rib => rib.width).max() else 0.0 }
+
+pub fn Gash.area(self) -> F64 {
+  var total = 0.0
+  for i in 1..@ribs.size {
+    total += distance(@ribs[i - 1].at, @ribs[i].at) * (@ribs[i - 1].width + @ribs[i].width) / 2.0
+  }
+
+  total
+}
 
 // A flap peels up as the gash under it opens, but no higher than it was undercut.
 pub fn Gash.ear_height(self, width: F64) -> F64 {

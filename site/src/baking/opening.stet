@@ -1,10 +1,10 @@
 // Measures how a seam has opened, from the springs that run across it.
-import ../scoring/geometry { Point, distance, heading_at, left_of, resampled }
+import ../scoring/geometry { Point, heading_at, left_of, resampled }
 import ./crust { Crust }
 
 // One place on a seam. `shift` is how far it has slid, and `gap` how far its two lips have parted,
 // both for each unit of tension.
-pub data Section { at: Point, left: Point, shift: Point, gap: F64 }
+pub data Section { at: Point, shift: Point, gap: F64 }
 
 pub data Opening { sections: List<Section> }
 
@@ -34,17 +34,7 @@ fn section_at(crust: Crust, seam: Int, springs: [Int], at: Point, left: Point) -
     }
   }
 
-  Section { at, left, shift: shift / shift_weight, gap: gap / gap_weight }
+  Section { at, shift: shift / shift_weight, gap: gap / gap_weight }
 }
 
 pub fn Opening.widest(self) -> F64 { @sections.map(section => section.gap).max() else 0.0 }
-
-pub fn Opening.area(self) -> F64 {
-  var total = 0.0
-  for i in 1..@sections.size {
-    (first, second) = (@sections[i - 1], @sections[i])
-    total += distance(first.at, second.at) * (first.gap + second.gap) / 2.0
-  }
-
-  total
-}

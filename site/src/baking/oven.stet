@@ -11,7 +11,7 @@ pub const bake_minutes = 40.0
 // The loaf stops rising when its crust sets.
 pub const rising_minutes = 18.0
 
-const steps_a_minute = 2.0
+pub const steps_a_minute = 2.0
 
 // The crust from one tear to the next. In that time it only stretches in proportion to the rise, so
 // `tension` and `strains` are those for a rise of 1. The openings are the cuts and then the tears.

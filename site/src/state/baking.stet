@@ -1,6 +1,6 @@
 // The bake that's being watched. This only ever reads the design.
 import worker
-import ../baking/oven { Bake, bake_minutes, rising_minutes }
+import ../baking/oven { Bake, bake_minutes, rising_minutes, steps_a_minute }
 import ./bench
 
 pub var is_in_oven = false
@@ -10,6 +10,12 @@ pub var bake: Bake? = none
 
 pub var minute = 0.0
 pub var is_playing = false
+
+// The name of the row of the report whose cuts are highlighted on the loaf.
+pub var pointed_out: Text? = none
+
+// The figures are read at each of the oven's steps, and not at every frame.
+pub live last_reading = (@minute * steps_a_minute).floor() / steps_a_minute
 
 pub live is_done = @minute == bake_minutes
 
@@ -22,6 +28,7 @@ pub fn stop() {
 
 fn forget_bake() {
   @bake = none
+  @pointed_out = none
   skip_to(0.0)
 }
 
@@ -35,6 +42,10 @@ pub fn pause() { @is_playing = false }
 pub fn skip_to(chosen_minute: F64) {
   pause()
   @minute = chosen_minute
+}
+
+pub fn toggle_pointing(name: Str) {
+  @pointed_out = if @pointed_out == name { none } else { name }
 }
 
 task work_out_bake {

@@ -1,6 +1,7 @@
 // The canvas that shows the loaf on its board, and takes the cuts.
 import browser
-import ../baking/oven { bake_minutes }
+import ../baking/oven { Bake, bake_minutes }
+import ../baking/report
 import ../painting/frame { board_height, board_width, sharp }
 import ../scoring/geometry { Point, point }
 import ../state/baking
@@ -16,7 +17,8 @@ pub view Board() {
       bench.cuts,
       bench.selected,
       hand.pending,
-      pictures.baked
+      pictures.baked,
+      baking.pointed_out
 
     await next_draw()
     canvas = document.element("canvas#board")
@@ -46,16 +48,19 @@ fn draw(pen: CanvasRenderingContext2D) {
   pen.set_transform(scale, 0, 0, scale, sharp.columns / 2, sharp.rows / 2)
   pen.clear_rect(-board_width / 2.0, -board_height / 2.0, board_width, board_height)
   lay(pen, pictures.board)
-  if baking.bake is not none and pictures.baked is not none {
-    draw_bake(pen)
+  if baking.bake is some(bake) and pictures.baked is not none {
+    draw_bake(pen, bake)
   } else {
     draw_dough(pen)
   }
 }
 
-fn draw_bake(pen: CanvasRenderingContext2D) {
+fn draw_bake(pen: CanvasRenderingContext2D, bake: Bake) {
   lay(pen, pictures.baked)
   marks.draw_oven_glow(pen, baking.minute / bake_minutes)
+  if baking.pointed_out is some(name) {
+    marks.draw_highlight(pen, report.paths_of(bake, baking.minute, name))
+  }
 }
 
 fn draw_dough(pen: CanvasRenderingContext2D) {

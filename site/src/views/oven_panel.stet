@@ -1,0 +1,76 @@
+// How the bake is going, and which cuts have had the rise.
+import icons { Icon }
+import extra/data_table
+import ../baking/oven { Bake }
+import ../baking/report { Bloom }
+import ../state/baking
+
+pub view OvenPanel() {
+  if baking.bake is some(bake) {
+    <Findings bake={bake} minute={baking.last_reading}/>
+  } else {
+    <section class="box"><h2>"Heating the oven…"</h2></section>
+  }
+  <div class="takeaways">
+    <a class="button" href="#guide"><Icon name={icons.list_ordered}/>"Cutting guide"</a>
+  </div>
+}
+
+view Findings(bake: Bake, minute: F64) {
+  live verdict = report.verdict(bake, minute)
+  live strain = report.strain_percent(bake, minute)
+
+  <section class="box verdict" class.burst={report.burst_by(bake, minute) is not none}>
+    <div role="status">
+      <h2>{@verdict.title}</h2>
+      <p>{@verdict.detail}</p>
+    </div>
+    <p id="strain">"Worst strain now: "<strong>"{@strain}%"</strong>" of the limit"</p>
+    <div class="bar"><div style.width="{@strain}%"></div></div>
+  </section>
+  <section class="box">
+    <h2>"Where the rise went"</h2>
+    <BloomTable blooms={report.blooms(bake, minute)}/>
+  </section>
+}
+
+view BloomTable(blooms: List<Bloom>) {
+  live columns = [
+    data_table.column("first_seam", "Cuts", width: 104),
+    data_table.column("width", "Widest", width: 80, numeric: true),
+    data_table.column("ear", "Ear", width: 58, numeric: true),
+    data_table.column("share", "Share", width: 70, numeric: true),
+  ]
+  live table = data_table.table(blooms, bloom => bloom.name, @columns, is_paged: false)
+
+  <data_table.Table
+    table={@table}
+    label="Where the rise went"
+    empty="Nothing has opened."
+    cards={false}
+    class="blooms"
+  >
+    view cell(bloom, field) {
+      match field {
+        "width" => "{bloom.width.to_fixed(1)} mm"
+        "ear" => if bloom.ear < 0.5 { "none" } else { "{bloom.ear.round()} mm" }
+        "share" => <div>
+          "{bloom.share.round()}%"<div class="bar"><div style.width="{bloom.share}%"></div></div>
+        </div>
+        else => <BloomName bloom={bloom}/>
+      }
+    }
+  </data_table.Table>
+}
+
+view BloomName(bloom: Bloom) {
+  <button
+    class="link"
+    aria-label="Point out {bloom.name}"
+    aria-pressed={baking.pointed_out == bloom.name}
+    on.click={baking.toggle_pointing(bloom.name)}
+  >
+    {bloom.name}
+  </button>
+  <small>{bloom.kind}</small>
+}

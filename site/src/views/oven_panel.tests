@@ -1,0 +1,50 @@
+import test_tabs { css, wait }
+import ../driver { bake_at_once, cut, is_brown, open_fresh_dough }
+
+with test_tabs
+
+fn number_in(cell: Str) -> F64 {
+  cell.replace(" mm", "").replace("%", "").to_float() else panic("{cell} isn't a number")
+}
+
+test "the table's figures agree with the loaf that's drawn" {
+  set_time_limit(120s)
+  tab = open_fresh_dough()
+  cut(tab, (-80, 0), (80, 0))
+  tab.type("Depth", "2")
+  cut(tab, (-40, 50), (40, 50))
+  bake_at_once(tab)
+  expect tab.texts(css(".verdict h2")) == ["A clean bake"]
+  expect tab.texts(css(".blooms td button")) == ["Cut 1", "Cut 2"]
+  expect not tab.overflows_horizontally(css(".blooms"))
+  expect tab.texts(css(".blooms td:nth-child(3)")) == ["none", "none"]
+
+  widths = tab.texts(css(".blooms td:nth-child(2)")).map(cell => number_in(cell))
+  half = (widths[0] / 2.0).round().to_int_clamped()
+  expect half > 10 and widths[1] < 1.0
+  for side in [-1, 1] {
+    expect is_brown(tab, (0, side * (half - 2))) and not is_brown(tab, (0, side * (half + 4)))
+  }
+
+  shares = tab.texts(css(".blooms td:nth-child(4)")).map(cell => number_in(cell))
+  expect shares[0] > 97.0 and shares[0] + shares[1] == 100.0
+
+  tab.click("Point out Cut 1")
+  expect not is_brown(tab, (0, 0))
+  tab.click("Point out Cut 1")
+  expect is_brown(tab, (0, 0))
+}
+
+test "an uncut loaf bursts, and its strain nears the limit just before" {
+  set_time_limit(120s)
+  tab = open_fresh_dough()
+  bake_at_once(tab)
+  expect tab.has_text(css(".verdict"), "It gave way at minute 11, starting from 3:30 (1.4 cm out).")
+  expect tab.texts(css(".blooms td button, .blooms td:nth-child(4)")) == ["Burst", "100%"]
+  expect is_brown(tab, (15, 2))
+  tab.type("Minutes in the oven", "10.5")
+  wait(1s)
+  expect tab.is_visible("Rising") and tab.is_visible("Nothing has opened.")
+  expect 95.0 < number_in(tab.texts(css("#strain strong"))[0]) <= 100.0
+  expect not is_brown(tab, (15, 2))
+}
