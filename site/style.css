@@ -98,6 +98,7 @@ h1, h2 { font-family: var(--font-heading); font-weight: 500; letter-spacing: 0 }
   [role="status"] { min-height: 4.6rem }
   [role="status"] p { color: var(--muted-foreground) }
   h2 { font-size: 1.5rem; color: var(--gold) }
+  label { margin: 0.5rem 0 0.1rem }
   &.burst h2 { color: #ff8f70 }
 }
 
@@ -108,6 +109,15 @@ h1, h2 { font-family: var(--font-heading); font-weight: 500; letter-spacing: 0 }
   background: #3b3631;
 
   div { height: 100%; background: var(--gold) }
+}
+
+.legend {
+  display: flex;
+  align-items: center;
+  gap: 0.6rem;
+
+  div { display: flex; flex: 1; overflow: hidden; border-radius: 1rem }
+  div span { flex: 1; height: 0.5rem }
 }
 
 .blooms {

@@ -10,6 +10,7 @@ pub var bake: Bake? = none
 
 pub var minute = 0.0
 pub var is_playing = false
+pub var shows_mesh = false
 
 // The name of the row of the report whose cuts are highlighted on the loaf.
 pub var pointed_out: Text? = none
@@ -43,6 +44,8 @@ pub fn skip_to(chosen_minute: F64) {
   pause()
   @minute = chosen_minute
 }
+
+pub fn show_mesh(is_shown: Bool) { @shows_mesh = is_shown }
 
 pub fn toggle_pointing(name: Str) {
   @pointed_out = if @pointed_out == name { none } else { name }

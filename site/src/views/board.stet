@@ -8,7 +8,8 @@ import ../state/baking
 import ../state/bench
 import ../state/hand
 import ./marks
-import ./pictures
+import ./pictures { Still }
+import ./strain_map
 
 pub view Board() {
   task redraw {
@@ -18,7 +19,8 @@ pub view Board() {
       bench.selected,
       hand.pending,
       pictures.baked,
-      baking.pointed_out
+      baking.pointed_out,
+      baking.shows_mesh
 
     await next_draw()
     canvas = document.element("canvas#board")
@@ -48,18 +50,24 @@ fn draw(pen: CanvasRenderingContext2D) {
   pen.set_transform(scale, 0, 0, scale, sharp.columns / 2, sharp.rows / 2)
   pen.clear_rect(-board_width / 2.0, -board_height / 2.0, board_width, board_height)
   lay(pen, pictures.board)
-  if baking.bake is some(bake) and pictures.baked is not none {
-    draw_bake(pen, bake)
+  if baking.bake is some(bake) and pictures.baked is some(still) {
+    draw_bake(pen, bake, still)
   } else {
     draw_dough(pen)
   }
 }
 
-fn draw_bake(pen: CanvasRenderingContext2D, bake: Bake) {
-  lay(pen, pictures.baked)
-  marks.draw_oven_glow(pen, baking.minute / bake_minutes)
+fn draw_bake(pen: CanvasRenderingContext2D, bake: Bake, still: Still) {
+  lay(pen, still.picture)
+  if baking.shows_mesh {
+    marks.dim(pen)
+    strain_map.draw(pen, bake, still.minute)
+  } else {
+    marks.draw_oven_glow(pen, still.minute / bake_minutes)
+  }
+
   if baking.pointed_out is some(name) {
-    marks.draw_highlight(pen, report.paths_of(bake, baking.minute, name))
+    marks.draw_highlight(pen, report.paths_of(bake, still.minute, name))
   }
 }
 

@@ -62,5 +62,14 @@ pub fn draw_oven_glow(pen: Pen, progress: F64) {
   glow.add_color_stop(0, "rgb(255 140 40 / {0.06 * strength})")
   glow.add_color_stop(1, "rgb(235 75 5 / {0.5 * strength})")
   pen.fill_style = glow
+  fill_board(pen)
+}
+
+pub fn dim(pen: Pen) {
+  pen.fill_style = "rgb(10 10 14 / 0.7)"
+  fill_board(pen)
+}
+
+fn fill_board(pen: Pen) {
   pen.fill_rect(-board_width / 2.0, -board_height / 2.0, board_width, board_height)
 }

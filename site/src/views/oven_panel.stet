@@ -4,6 +4,7 @@ import extra/data_table
 import ../baking/oven { Bake }
 import ../baking/report { Bloom }
 import ../state/baking
+import ./strain_map { Legend }
 
 pub view OvenPanel() {
   if baking.bake is some(bake) {
@@ -27,6 +28,16 @@ view Findings(bake: Bake, minute: F64) {
     </div>
     <p id="strain">"Worst strain now: "<strong>"{@strain}%"</strong>" of the limit"</p>
     <div class="bar"><div style.width="{@strain}%"></div></div>
+    <label>
+      <input
+        type="checkbox"
+        role="switch"
+        checked={baking.shows_mesh}
+        on.change={baking.show_mesh(checked)}
+      />
+      "Show the crust's mesh"
+    </label>
+    if baking.shows_mesh { <Legend/> }
   </section>
   <section class="box">
     <h2>"Where the rise went"</h2>

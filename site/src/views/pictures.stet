@@ -7,9 +7,11 @@ import ../painting/painter
 import ../state/baking
 import ../state/bench
 
+pub data Still { minute: F64, picture: OffscreenCanvas }
+
 pub var board: OffscreenCanvas? = none
 pub var dough: OffscreenCanvas? = none
-pub var baked: OffscreenCanvas? = none
+pub var baked: Still? = none
 
 fn picture_of(bytes: [u8], frame: Frame) -> OffscreenCanvas {
   picture = OffscreenCanvas(frame.columns, frame.rows)
@@ -43,10 +45,13 @@ task paint_bake {
   loop {
     minute = baking.minute
     loaf = Loaf.at(baking.bake else return, minute)
-    @baked = await paint(loaf, rough)
+    @baked = Still { minute, picture: await paint(loaf, rough) }
     if baking.minute != minute { continue }
     if not baking.is_playing { await sleep(120ms) }
-    if not baking.is_playing and baking.minute == minute { @baked = await paint(loaf, sharp) }
+    if not baking.is_playing and baking.minute == minute {
+      @baked = Still { minute, picture: await paint(loaf, sharp) }
+    }
+
     was_playing = baking.is_playing
     await until baking.minute != minute or baking.is_playing != was_playing
   }
