@@ -7,11 +7,18 @@ import ../painting/painter
 import ../state/baking
 import ../state/bench
 
-pub data Still { minute: F64, picture: OffscreenCanvas }
+// With one worker a bake plays at about 9 pictures a second, so several take turns.
+const max_painters = 3
+
+// `serial` counts up as stills are asked for, since they may be finished in another order.
+pub data Still { serial: Int, minute: F64, picture: OffscreenCanvas }
 
 pub var board: OffscreenCanvas? = none
 pub var dough: OffscreenCanvas? = none
 pub var baked: Still? = none
+
+var last_serial = 0
+var busy_painters = 0
 
 fn picture_of(bytes: [u8], frame: Frame) -> OffscreenCanvas {
   picture = OffscreenCanvas(frame.columns, frame.rows)
@@ -34,25 +41,42 @@ task paint_board {
 task paint_dough {
   restart on bench.design.shape
 
-  @dough = await paint(Loaf.raw(bench.design.shape), sharp)
+  for frame in [rough, sharp] { @dough = await paint(Loaf.raw(bench.design.shape), frame) }
 }
 
-// Paints rough pictures as fast as it can while the clock moves, and a sharp one when it stops.
-task paint_bake {
+fn paint_still(frame: Frame) {
+  @last_serial += 1
+  (serial, minute) = (@last_serial, baking.minute)
+  loaf = Loaf.at(baking.bake else return, minute)
+  picture = await paint(loaf, frame)
+  if serial > (@baked?.serial else 0) { @baked = Still { serial, minute, picture } }
+}
+
+action paint_rough_still() {
+  overlap if running
+
+  @busy_painters += 1
+  await paint_still(rough)
+  @busy_painters -= 1
+}
+
+task follow_clock {
   restart on baking.bake is none
 
+  paint_rough_still.stop()
+  @busy_painters = 0
   @baked = none
-  loop {
+  while baking.bake is not none {
     minute = baking.minute
-    loaf = Loaf.at(baking.bake else return, minute)
-    @baked = Still { minute, picture: await paint(loaf, rough) }
-    if baking.minute != minute { continue }
-    if not baking.is_playing { await sleep(120ms) }
-    if not baking.is_playing and baking.minute == minute {
-      @baked = Still { minute, picture: await paint(loaf, sharp) }
-    }
-
-    was_playing = baking.is_playing
-    await until baking.minute != minute or baking.is_playing != was_playing
+    paint_rough_still()
+    await sleep(35ms)
+    await until baking.minute != minute and @busy_painters < max_painters
   }
+}
+
+task sharpen_when_clock_stops {
+  run while baking.bake is not none and not baking.is_playing and @busy_painters == 0
+
+  await sleep(120ms)
+  await paint_still(sharp)
 }
