@@ -1,4 +1,4 @@
-import test_tabs { open_tab }
+import test_tabs { css, open_tab }
 import ./driver {
   board_label, cut, finger_down, finger_move, is_floury, open_fresh_dough, start_cut,
 }
@@ -57,4 +57,35 @@ test "Undo can't erase what another tab has cut" {
   cut(tab, (-50, 0), (50, 0))
   cut(open_tab("/"), (0, -50), (0, 50))
   expect board_label(tab) == "Floured dough with 2 cuts" and tab.is_disabled("Undo")
+}
+
+test "a cut can be made, chosen and removed with the keys alone" {
+  set_time_limit(120s)
+  tab = open_fresh_dough()
+  tab.focus(css("#board"))
+  for key in ["up", "up", "up", "space", "down", "down", "down"] { tab.press(key) }
+  for key in ["left", "left", "left", "left", "space"] { tab.press(key) }
+  expect tab.texts(css("#guide strong, .route"))
+    == ["Line, 2.5 cm", "From 12:00 (1.5 cm out) to 9:00 (2.0 cm out)"]
+  for key in ["space", "space", "delete"] { tab.press(key) }
+  expect board_label(tab) == "Floured dough with 0 cuts"
+
+  // The mouse takes over from a cut that the keys have left half made.
+  for key in ["space", "up", "up"] { tab.press(key) }
+  cut(tab, (-50, 40), (50, 40))
+  expect tab.texts(css("#guide strong")) == ["Line, 10.0 cm"]
+}
+
+test "a cut follows the hand, unless Shift rules it straight" {
+  set_time_limit(120s)
+  tab = open_fresh_dough()
+  for is_ruled in [false, true] {
+    if is_ruled { tab.key_down("shift") }
+    start_cut(tab, (-40, 0), (0, -30))
+    driver.point_at(tab, (40, 0))
+    tab.pointer_up()
+  }
+
+  titles = tab.texts(css("#guide strong"))
+  expect titles[0].ends_with("curved") and titles[1] == "Line, 8.0 cm"
 }

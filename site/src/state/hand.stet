@@ -9,7 +9,13 @@ import ./bench
 // `holder` is the id of the pointer that has the blade, so that a second finger can't jog it.
 data Gesture { holder: Int, track: List<Point> }
 
+// No pointer has this id.
+const keyboard = -2
+
 var gesture: Gesture? = none
+
+// Where the arrow keys have put the blade, while they're in use.
+pub var aim: Point? = none
 
 // What would be cut if the blade were lifted now.
 pub live pending = pending_cuts()
@@ -24,6 +30,7 @@ fn pending_cuts() -> List<Cut> {
 }
 
 pub fn press(holder: Int, at: Point) {
+  if holder != keyboard { stop_aiming() }
   if @gesture is none and not baking.is_in_oven { @gesture = Gesture { holder, track: [at] } }
 }
 
@@ -45,6 +52,23 @@ pub fn lift(holder: Int) {
 }
 
 pub fn cancel() { @gesture = none }
+
+pub fn nudge(by: Point) {
+  at = bench.design.shape.kept_on_top((@aim else Point.zero()) + by)
+  @aim = at
+  move(keyboard, at, is_ruled: true)
+}
+
+pub fn lower_or_lift() {
+  at = @aim else Point.zero()
+  @aim = at
+  if @gesture is none { press(keyboard, at) } else { lift(keyboard) }
+}
+
+pub fn stop_aiming() {
+  @aim = none
+  if @gesture?.holder == keyboard { cancel() }
+}
 
 // A button that's let go in another window is never reported.
 task cancel_on_leaving {

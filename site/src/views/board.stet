@@ -20,7 +20,8 @@ pub view Board() {
       hand.pending,
       pictures.baked,
       baking.pointed_out,
-      baking.shows_mesh
+      baking.shows_mesh,
+      hand.aim
 
     await next_draw()
     canvas = document.element("canvas#board")
@@ -31,14 +32,30 @@ pub view Board() {
     id="board"
     width={sharp.columns}
     height={sharp.rows}
-    role="img"
+    role={if baking.is_in_oven { "img" } else { "application" }}
+    tabindex="0"
     aria-label="{if baking.is_in_oven { "A baking loaf" } else { "Floured dough" }} with {bench.cuts.size.with_noun("cut", "cuts")}"
     class.cuttable={not baking.is_in_oven}
     on.pointerdown={if event.button == 0 { hand.press(event.id, position_of(event)) }}
     on.pointermove={hand.move(event.id, position_of(event), is_ruled: event.shift)}
     on.pointerup={hand.lift(event.id)}
     on.pointercancel={hand.cancel()}
+    on.keydown={if not baking.is_in_oven { steer(event) }}
+    on.blur={hand.stop_aiming()}
   ></canvas>
+}
+
+fn steer(event: KeyEvent) {
+  match event.key {
+    "ArrowLeft" => hand.nudge(point(-5.0, 0.0))
+    "ArrowRight" => hand.nudge(point(5.0, 0.0))
+    "ArrowUp" => hand.nudge(point(0.0, -5.0))
+    "ArrowDown" => hand.nudge(point(0.0, 5.0))
+    " " | "Enter" => if not event.repeat { hand.lower_or_lift() }
+    else => return
+  }
+
+  event.prevent_default()
 }
 
 fn position_of(event: PointerEvent) -> Point {
@@ -78,6 +95,7 @@ fn draw_dough(pen: CanvasRenderingContext2D) {
     bench.cuts.filter(cut => cut.stroke == bench.selected).map(cut => cut.path),
   )
   for cut in bench.cuts + hand.pending { marks.draw_slit(pen, cut) }
+  if hand.aim is some(at) { marks.draw_ring(pen, at) }
 }
 
 fn lay(pen: CanvasRenderingContext2D, picture: OffscreenCanvas?) {

@@ -1,6 +1,6 @@
 // The lines that are drawn over the picture of the loaf. The pen counts in millimeters.
 import browser
-import math { pi }
+import math { pi, tau }
 import ../painting/frame { board_height, board_width }
 import ../scoring/cuts { Cut }
 import ../scoring/geometry { Point, heading_at, left_of, point, resampled }
@@ -51,6 +51,16 @@ pub fn draw_highlight(pen: Pen, paths: [List<Point>]) {
   pen.line_join = :round
   for path in paths {
     follow(pen, path)
+    pen.stroke()
+  }
+}
+
+pub fn draw_ring(pen: Pen, at: Point) {
+  pen.begin_path()
+  pen.arc(at.x, at.y, 6, 0, tau)
+  for (width, color) in [(2.4, "black"), (1.2, "white")] {
+    pen.line_width = width
+    pen.stroke_style = color
     pen.stroke()
   }
 }

@@ -1,10 +1,9 @@
 // Draws the crust's mesh over the loaf, with each spring colored by its strain.
 import browser
-import math { tau }
 import ../baking/crust { strain_limit }
 import ../baking/loaf { moved, stage_at, tension_at }
 import ../baking/oven { Bake, rise_at }
-import ../scoring/geometry { Point }
+import ./marks
 
 // Each of these covers a tenth of the way from slack to the limit.
 const colors: List<Literal> = [
@@ -32,7 +31,7 @@ pub fn draw(pen: CanvasRenderingContext2D, bake: Bake, minute: F64) {
   }
 
   worst = bake.mesh.springs[stage.strains.find(stage.strains.max() else return) else return]
-  draw_ring(pen, nodes[worst.from].mix(nodes[worst.to], 0.5))
+  marks.draw_ring(pen, nodes[worst.from].mix(nodes[worst.to], 0.5))
 }
 
 // Springs that are open or hang loose have no strain, and are left out.
@@ -45,16 +44,6 @@ fn springs_by_color(strains: [Int], rise: F64) -> List<List<Int>> {
   }
 
   bands
-}
-
-fn draw_ring(pen: CanvasRenderingContext2D, at: Point) {
-  pen.begin_path()
-  pen.arc(at.x, at.y, 6, 0, tau)
-  for (width, color) in [(2.4, "black"), (1.2, "white")] {
-    pen.line_width = width
-    pen.stroke_style = color
-    pen.stroke()
-  }
 }
 
 pub view Legend() {

@@ -3,10 +3,18 @@ import icons { Icon }
 import ../baking/oven { bake_minutes }
 import ../state/baking
 import ../state/bench
+import ../state/hand
+
+fn hint() -> Text {
+  if hand.aim is not none { return "Arrows move the blade. Space lowers and lifts it." }
+  if bench.selected is not none { return "The controls now change the cut that's lit." }
+  if bench.style.motif != :line { return "Drag out a stem, from its base to its tip." }
+  "Drag across the dough to cut it. Tap a cut to change it."
+}
 
 pub view ScoringBar() {
   <div class="toolbar">
-    <p>"Drag across the dough to cut it. Tap a cut to change it."</p>
+    <p aria-live="polite">{hint()}</p>
     <button class="ghost" disabled={not bench.can_undo} on.click={bench.undo_change()}>
       <Icon name={icons.undo_2}/>"Undo"
     </button>
