@@ -1,5 +1,6 @@
 // The canvas that shows the loaf on its board, and takes the cuts.
 import browser
+import widgets/toasts
 import ../baking/oven { Bake, bake_minutes }
 import ../baking/report
 import ../painting/frame { board_height, board_width, sharp }
@@ -43,6 +44,17 @@ pub view Board() {
     on.keydown={if not baking.is_in_oven { steer(event) }}
     on.blur={hand.stop_aiming()}
   ></canvas>
+}
+
+pub action save_picture() {
+  skip if running
+
+  picture = await document.element("canvas#board").blob("image/png") else {
+    toasts.show("This browser wouldn't make the picture.", kind: :error)
+    return
+  }
+
+  Files.download(File([picture], "rye-loaf.png"))
 }
 
 fn steer(event: KeyEvent) {

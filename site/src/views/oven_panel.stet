@@ -4,6 +4,8 @@ import extra/data_table
 import ../baking/oven { Bake }
 import ../baking/report { Bloom }
 import ../state/baking
+import ./board
+import ./pictures
 import ./strain_map { Legend }
 
 pub view OvenPanel() {
@@ -14,6 +16,9 @@ pub view OvenPanel() {
   }
   <div class="takeaways">
     <a class="button" href="#guide"><Icon name={icons.list_ordered}/>"Cutting guide"</a>
+    <button disabled={pictures.baked?.is_sharp != true} on.click={board.save_picture()}>
+      <Icon name={icons.camera}/>"Save a picture"
+    </button>
   </div>
 }
 

@@ -1,4 +1,4 @@
-import test_tabs { css, wait }
+import test_tabs { css, open_tab, wait }
 import ../driver { bake_at_once, cut, is_brown, open_fresh_dough }
 
 with test_tabs
@@ -47,4 +47,21 @@ test "an uncut loaf bursts, and its strain nears the limit just before" {
   expect tab.is_visible("Rising") and tab.is_visible("Nothing has opened.")
   expect 95.0 < number_in(tab.texts(css("#strain strong"))[0]) <= 100.0
   expect not is_brown(tab, (15, 2))
+}
+
+test "a picture of the baked loaf can be saved" {
+  set_time_limit(120s)
+  tab = open_tab("/")
+  bake_at_once(tab)
+  tab.click("Save a picture")
+
+  // Encoding takes real time, which the test's clock skips. Taking a screenshot lets some pass.
+  for _ in 0..200 {
+    if tab.downloads().is_empty() { tab.screenshot("saving") }
+  }
+
+  expect tab.downloads().size == 1
+  saved = tab.downloads()[0]
+  expect saved.name == "rye-loaf.png" and saved.body[1..].starts_with("PNG")
+  expect saved.body.be32(16) == 1296 and saved.body.be32(20) == 1080
 }

@@ -11,7 +11,7 @@ import ../state/bench
 const max_painters = 3
 
 // `serial` counts up as stills are asked for, since they may be finished in another order.
-pub data Still { serial: Int, minute: F64, picture: OffscreenCanvas }
+pub data Still { serial: Int, minute: F64, is_sharp: Bool, picture: OffscreenCanvas }
 
 pub var board: OffscreenCanvas? = none
 pub var dough: OffscreenCanvas? = none
@@ -49,7 +49,9 @@ fn paint_still(frame: Frame) {
   (serial, minute) = (@last_serial, baking.minute)
   loaf = Loaf.at(baking.bake else return, minute)
   picture = await paint(loaf, frame)
-  if serial > (@baked?.serial else 0) { @baked = Still { serial, minute, picture } }
+  if serial > (@baked?.serial else 0) {
+    @baked = Still { serial, minute, is_sharp: frame == sharp, picture }
+  }
 }
 
 action paint_rough_still() {
