@@ -16,6 +16,11 @@ const config = site.Config {
   wasm: ["site/src/baking/oven", "site/src/painting/painter"],
 }
 
+// Baking never changes the saved design. Only the scoring controls, the shortcuts and the lifting
+// of the blade can save one, and nothing else writes to storage.
+claim never uses bench.save except [ScoringPanel, ScoringBar, run, hand.lift]
+claim never uses Storage.set except [bench.save]
+
 type Command = undo | redo | remove | let_go
 
 const commands: List<shortcuts.Command<Command>> = [

@@ -2,7 +2,7 @@
 import ../scoring/cuts { Cut, cuts_of }
 import ../scoring/design { Design }
 import ../scoring/geometry { Point }
-import ./crust { Crust }
+import ./crust { Crust, strain_limit }
 import ./mesh { Mesh }
 import ./opening { Opening }
 
@@ -30,6 +30,7 @@ pub data Bake { design: Design, cuts: List<Cut>, mesh: Mesh, stages: List<Stage>
 
 export fn bake(design: Design) -> Bake {
   claim identical(result.design, design) and identical(result.cuts, cuts_of(design))
+  claim never uses Crust.tear except [Crust.tear_worst]
 
   cuts = cuts_of(design)
   var crust = Crust.scored(design.shape, cuts)
@@ -53,6 +54,13 @@ pub fn rise_at(design: Design, minute: F64) -> F64 {
 
 // Lets the crust tear until it can bear this rise. Returns where it began to, if it did.
 fn relieve(edit crust: Crust, rise: F64) -> Point? {
+  // A crust that can bear the rise comes to no harm, and none is left holding more than it can.
+  claim if (old crust.strains(rise)).all(strain => strain <= strain_limit) {
+    result is none and identical(crust, old crust)
+  }
+
+  claim every strain in crust.strains(rise) { strain <= strain_limit }
+
   first = try crust.tear_worst(rise)
   loop {
     // A running tear doesn't wait for the far side of the loaf to settle, but a halted one does.

@@ -21,6 +21,15 @@ pub fn cuts_of(design: Design) -> List<Cut> {
     == range_list(0, design.strokes.size)
   claim every i in 1..result.size { result[i - 1].stroke <= result[i].stroke }
 
+  // Nobody is told to make a drawn cut with another's blade, or in another's place.
+  claim every cut in result {
+    if cut.is_drawn {
+      design.strokes.get(cut.stroke) is some(stroke)
+        and cut.blade == stroke.style.blade
+        and identical(cut.path, drawn_path(design.shape, stroke))
+    }
+  }
+
   var cuts = List<Cut>()
   for index, stroke in design.strokes {
     (part, blade) = (main_part(stroke), stroke.style.blade)
