@@ -1,0 +1,85 @@
+// Bakes that no careful baker would try.
+import math
+import random
+import ../painting/frame { Frame, board_height, board_width }
+import ../painting/painter
+import ../scoring/design { Blade, Design, Motif, Shape, Stroke, Style }
+import ../scoring/geometry { Point, point }
+import ../scoring/samples { line }
+import ../scoring/tracing { trail_of }
+import ./loaf { Loaf }
+import ./oven
+import ./report
+
+fn expect_sound_bake(design: Design) {
+  bake = oven.bake(design)
+  for half_minutes in 0..=40 {
+    expect report.strain_percent(bake, F64(half_minutes) / 2.0) <= 100
+  }
+
+  baked = Loaf.at(bake, 40.0)
+  expect baked.gashes.count(gash => not gash.is_torn) == bake.cuts.size
+  expect baked.gashes.any(gash => gash.is_torn) == (bake.burst is not none)
+  for gash in baked.gashes {
+    for rib in gash.ribs {
+      expect 0.0 <= rib.width < 65.0 and design.shape.reach(rib.at) < 1.35
+    }
+  }
+
+  expect max(baked.outline[0], baked.outline[48]) < board_width / 2.0
+  expect max(baked.outline[24], baked.outline[72]) < board_height / 2.0
+  expect painter.paint_loaf(baked, Frame { columns: 108, rows: 90 }).size == 108 * 90 * 4
+}
+
+fn traced(shape: Shape, track: [Point], style: Style) -> List<Stroke> {
+  trail = trail_of(shape, track) else return []
+  [Stroke { trail, style }]
+}
+
+test "scribbles bake soundly" {
+  set_time_limit(300s)
+  var dice = random.new(u64(each(0..12)))
+  var design = Design { shape: Shape.all[dice.below(2)], proofing: :young }
+  for _ in 0..=dice.below(3) {
+    track =
+      List.filled_by(2 + dice.below(3), _ => point(dice.float() - 0.5, dice.float() - 0.5) * 220.0)
+    blade = Blade { depth: 1 + dice.below(15), angle: 20 + dice.below(71) }
+    design.strokes += traced(design.shape, track, Style {
+      blade,
+      motif: Motif.all[dice.below(3)],
+      copies: 1 + dice.below(2),
+    })
+  }
+
+  expect_sound_bake(design)
+}
+
+test "a deep ring, which frees an island of crust, bakes soundly" {
+  set_time_limit(300s)
+  radius = each(4.0, 50.0, 120.0)
+  ring = List.filled_by(
+    41,
+    i => point((math.tau * F64(i) / 40.0).cos(), (math.tau * F64(i) / 40.0).sin()) * radius,
+  )
+  expect_sound_bake(Design { strokes: traced(:round, ring, Style { blade: Blade { depth: 15 } }) })
+}
+
+test "the liveliest dough stays on the board, with one deep cut near its edge" {
+  set_time_limit(300s)
+  deepest = Style { blade: Blade { depth: 15 } }
+  stroke =
+    each(line((70, -58), (70, 58), style: deepest), line((-58, 70), (58, 70), style: deepest))
+  expect_sound_bake(Design {
+    shape: each(Shape.round, Shape.oval),
+    proofing: :young,
+    strokes: [stroke],
+  })
+}
+
+test "a saved stroke that goes nowhere bakes soundly" {
+  motif = each(Motif.line, Motif.leaf, Motif.wheat)
+  expect_sound_bake(Design {
+    proofing: :tired,
+    strokes: [line((5, 5), (5, 5), style: Style { motif })],
+  })
+}
