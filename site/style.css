@@ -135,6 +135,8 @@ h1, h2 { font-family: var(--font-heading); font-weight: 500; letter-spacing: 0 }
 @media (max-width: 56rem) {
   .kitchen { grid-template-columns: minmax(0, 40rem); padding: 0.75rem 0.75rem 2rem }
   .kitchen > header h1 { font-size: 1.6rem }
+  .toolbar { justify-content: center; padding-inline: 0.5rem }
+  .toolbar p { flex-basis: 100%; text-align: center }
 }
 
 @media print {

@@ -44,10 +44,12 @@ fn run(command: Command) {
   }
 }
 
-fn put_in_oven() {
+fn use_oven_door(click: PointerEvent) {
+  // The second click of a double click would undo the first.
+  if click.click_count > 1 { return }
   hand.cancel()
   bench.select(none)
-  baking.start()
+  if baking.is_in_oven { baking.stop() } else { baking.start() }
 }
 
 view Page() {
@@ -73,10 +75,7 @@ view Page() {
 
 // This is one button, so that it keeps the focus as the loaf goes in and out.
 view OvenDoor() {
-  <button
-    class="primary oven-door"
-    on.click={if baking.is_in_oven { baking.stop() } else { put_in_oven() }}
-  >
+  <button class="primary oven-door" on.click={use_oven_door(event)}>
     if baking.is_in_oven {
       <Icon name={icons.slice}/>"Back to the dough"
     } else {

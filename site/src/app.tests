@@ -89,3 +89,30 @@ test "a cut follows the hand, unless Shift rules it straight" {
   titles = tab.texts(css("#guide strong"))
   expect titles[0].ends_with("curved") and titles[1] == "Line, 8.0 cm"
 }
+
+test "a saved design that can't be read gives way to the first pattern" {
+  set_time_limit(120s)
+  tab = open_fresh_dough()
+  tab.store(:local, "design", `{"strokes": [{"trail": []}]}`)
+  tab.reload()
+  expect board_label(tab) == "Floured dough with 31 cuts"
+}
+
+test "the dough can still be cut when storage is full" {
+  set_time_limit(120s)
+  tab = open_fresh_dough()
+  tab.set_storage_full(true)
+  cut(tab, (-50, 0), (50, 0))
+  cut(tab, (-50, 20), (50, 20))
+  expect board_label(tab) == "Floured dough with 2 cuts"
+}
+
+test "the page fits a phone, before and after baking" {
+  set_time_limit(120s)
+  tab = open_tab("/")
+  tab.resize(360, 740)
+  expect not tab.overflows_horizontally(css("html"))
+  driver.bake_at_once(tab)
+  expect not tab.overflows_horizontally(css("html"))
+    and not tab.overflows_horizontally(css(".blooms"))
+}

@@ -63,3 +63,15 @@ test "the loaf in the oven follows a change from another tab" {
   wait(1s)
   expect is_brown(tab, (0, -50))
 }
+
+test "a double click leaves the loaf in the oven, and so does going to the guide" {
+  set_time_limit(120s)
+  tab = open_tab("/")
+  tab.set_reduced_motion(true)
+  tab.double_click("Bake it")
+  wait(1s)
+  tab.click(css("a[href='#guide']"))
+  wait(1s)
+  expect tab.bounding_box(css("#guide")).y.abs() < 100.0
+  expect board_label(tab) == "A baked loaf with 31 cuts"
+}

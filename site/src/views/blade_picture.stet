@@ -17,7 +17,7 @@ pub view BladePicture(blade: Blade) {
 }
 
 table advice(depth: Int, angle: Int) -> Str {
-  1..=3 | _       => "A scratch like this stays fine. It decorates, but won't stop a burst."
+  1..=3 | _       => "A scratch like this stays fine, and does little to stop a burst."
   4..=6 | _       => "This opens a little, if no deeper cut takes the rise from it."
   _     | 20..=55 => "A deep, slanting cut leaves a flap, which lifts into a crisp ear."
   _     | _       => "A deep, steep cut blooms wide, and opens to both sides."

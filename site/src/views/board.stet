@@ -35,7 +35,7 @@ pub view Board() {
     height={sharp.rows}
     role={if baking.is_in_oven { "img" } else { "application" }}
     tabindex="0"
-    aria-label="{if baking.is_in_oven { "A baking loaf" } else { "Floured dough" }} with {bench.cuts.size.with_noun("cut", "cuts")}"
+    aria-label="{subject()} with {bench.cuts.size.with_noun("cut", "cuts")}"
     class.cuttable={not baking.is_in_oven}
     on.pointerdown={if event.button == 0 { hand.press(event.id, position_of(event)) }}
     on.pointermove={hand.move(event.id, position_of(event), is_ruled: event.shift)}
@@ -44,6 +44,16 @@ pub view Board() {
     on.keydown={if not baking.is_in_oven { steer(event) }}
     on.blur={hand.stop_aiming()}
   ></canvas>
+}
+
+fn subject() -> Text {
+  if not baking.is_in_oven {
+    "Floured dough"
+  } else if baking.is_done {
+    "A baked loaf"
+  } else {
+    "A baking loaf"
+  }
 }
 
 pub action save_picture() {

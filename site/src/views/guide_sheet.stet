@@ -24,7 +24,7 @@ pub view GuideSheet() {
     <figure>
       <Diagram shape={bench.design.shape} steps={@steps}/>
       <figcaption>
-        "Flour the loaf and read it as a clock, with 12 on the far side. Distances are from its center, seen from above. Cut the way that each arrow points."
+        "Flour the loaf and read it as a clock, with 12 on the far side. Distances are from its center, seen from above. Cut the way that each arrow points. A dark number is a line that you drew, and the light ones after it are its repeats."
       </figcaption>
     </figure>
     if @steps.is_empty() {

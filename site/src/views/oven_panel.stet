@@ -52,10 +52,10 @@ view Findings(bake: Bake, minute: F64) {
 
 view BloomTable(blooms: List<Bloom>) {
   live columns = [
-    data_table.column("first_seam", "Cuts", width: 104),
-    data_table.column("width", "Widest", width: 80, numeric: true),
-    data_table.column("ear", "Ear", width: 58, numeric: true),
-    data_table.column("share", "Share", width: 70, numeric: true),
+    data_table.column("first_seam", "Cuts", width: 94),
+    data_table.column("width", "Widest", width: 72, numeric: true),
+    data_table.column("ear", "Ear", width: 56, numeric: true),
+    data_table.column("share", "Share", width: 64, numeric: true),
   ]
   live table = data_table.table(blooms, bloom => bloom.name, @columns, is_paged: false)
 

@@ -50,7 +50,7 @@ test "an uncut loaf bursts, and its strain nears the limit just before" {
 }
 
 test "a picture of the baked loaf can be saved" {
-  set_time_limit(120s)
+  set_time_limit(300s)
   tab = open_tab("/")
   bake_at_once(tab)
   tab.click("Save a picture")

@@ -37,6 +37,7 @@ pub view ScoringPanel() {
         </button>
       }
     </Choices>
+    <small class="muted">"A shorter proof leaves more rise for the oven."</small>
   </section>
   <PatternShelf/>
 }
@@ -95,7 +96,7 @@ view RepeatControls() {
     />
   }
   <Slider
-    label="Around"
+    label="Copies"
     unit=" ×"
     low={1}
     high={8}

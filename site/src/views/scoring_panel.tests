@@ -57,11 +57,18 @@ test "a cut that would overcrowd the loaf is refused, with the reason" {
   tab = open_fresh_dough()
   tab.click("Leaf")
   tab.type("Veins", "10")
-  tab.type("Around", "8")
+  tab.type("Copies", "8")
   cut(tab, (0, -10), (0, -80))
   cut(tab, (5, -10), (30, -70))
   expect board_label(tab) == "Floured dough with 184 cuts"
   expect tab.is_visible("A loaf has room for 240 cuts. Remove some, or use fewer repeats.")
+
+  // A slider that's refused goes back to what the cut really has.
+  tab.type("Copies", "1")
+  cut(tab, (5, -10), (30, -70))
+  tap(tab, (30, -70))
+  tab.type("Copies", "8")
+  expect board_label(tab) == "Floured dough with 207 cuts" and tab.value("Copies") == "1"
 }
 
 test "a design stretches to fit an oval loaf" {
