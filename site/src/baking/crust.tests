@@ -8,7 +8,8 @@ fn widths(strokes: [Stroke], shape: Shape = :round) -> List<F64> {
   cuts = cuts_of(Design { shape, strokes })
   crust = Crust.scored(shape, cuts)
   List.filled_by(cuts.size, i => {
-    Opening.of(crust, i, cuts[i].path, crust.cut_springs[i]).widest() * crust.tension(1.0)
+    sections = Opening.of(crust, i, cuts[i].path, crust.cut_springs[i]).sections
+    (sections.map(section => section.gap).max() else 0.0) * crust.tension(1.0)
   })
 }
 

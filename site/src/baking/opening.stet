@@ -36,5 +36,3 @@ fn section_at(crust: Crust, seam: Int, springs: [Int], at: Point, left: Point) -
 
   Section { at, shift: shift / shift_weight, gap: gap / gap_weight }
 }
-
-pub fn Opening.widest(self) -> F64 { @sections.map(section => section.gap).max() else 0.0 }

@@ -1,7 +1,7 @@
 // Works out every pass of the blade that a design takes. The dough, the oven and the guide all
 // work from this one list.
 import math { tau }
-import ./design { Blade, Depth, Design, Shape, Stroke }
+import ./design { Blade, Design, Shape, Stroke }
 import ./geometry { Point, distance_to_path, length, point, turned }
 import ./motifs { Part, sprigs }
 

@@ -32,10 +32,6 @@ pub table Side | sign: F64 {
   right        | -1.0
 }
 
-pub fn Side.opposite(self) -> Side {
-  if self == :left { :right } else { :left }
-}
-
 // A tilted blade slides under the crust on one side, and leaves a flap there that lifts as an ear.
 pub data Blade { depth: Depth = 10, angle: Angle = 90, flap: Side = :left }
 

@@ -3,7 +3,7 @@ import browser
 import math { pi, tau }
 import ../painting/frame { board_height, board_width }
 import ../scoring/cuts { Cut }
-import ../scoring/geometry { Point, heading_at, left_of, point, resampled }
+import ../scoring/geometry { Point, heading_at, left_of, resampled }
 
 type Pen = CanvasRenderingContext2D
 
