@@ -65,3 +65,22 @@ test "a picture of the baked loaf can be saved" {
   expect saved.name == "rye-loaf.png" and saved.body[1..].starts_with("PNG")
   expect saved.body.be32(16) == 1296 and saved.body.be32(20) == 1080
 }
+
+test "a tilted blade raises an ear as high as it undercut the crust" {
+  set_time_limit(120s)
+  tab = open_fresh_dough()
+
+  // At 60°, a blade that goes in 10 mm goes 5 mm sideways.
+  tab.type("Angle", "60")
+  cut(tab, (-80, 0), (80, 0))
+  bake_at_once(tab)
+  expect tab.texts(css(".blooms td:nth-child(3)")) == ["5 mm"]
+}
+
+test "after a long proof, even an uncut loaf has too little rise to burst" {
+  set_time_limit(120s)
+  tab = open_fresh_dough()
+  tab.click("Long")
+  bake_at_once(tab)
+  expect tab.texts(css(".verdict h2")) == ["It held, but only just"]
+}
