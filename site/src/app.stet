@@ -16,9 +16,11 @@ const config = site.Config {
   wasm: ["site/src/baking/oven", "site/src/painting/painter"],
 }
 
-// Baking never changes the saved design. Only the scoring controls, the shortcuts and the lifting
-// of the blade can save one, and nothing else writes to storage.
-claim never uses bench.save except [ScoringPanel, ScoringBar, run, hand.lift]
+// Baking never changes the saved design. Only four views' own controls can save one, and none of
+// them works the oven's door. List no function here, since the oven could then call it too.
+claim never uses bench.save except [ScoringPanel, ScoringBar, Shortcuts, board.Canvas]
+claim never uses baking.start except [OvenDoor]
+claim never uses baking.stop except [OvenDoor]
 claim never uses Storage.set except [bench.save]
 
 type Command = undo | redo | remove | let_go
@@ -53,7 +55,7 @@ fn use_oven_door(click: PointerEvent) {
 }
 
 view Page() {
-  <main on.keydown={if @listener.press(event, commands) is some(command) { run(command) }}>
+  <Shortcuts>
     <div class="kitchen dark">
       <header>
         <h1>"Score the Rye Loaf"</h1>
@@ -70,6 +72,12 @@ view Page() {
     </div>
     <GuideSheet/>
     <toasts.ToastList/>
+  </Shortcuts>
+}
+
+view Shortcuts(children: view()) {
+  <main on.keydown={if @listener.press(event, commands) is some(command) { run(command) }}>
+    children()
   </main>
 }
 

@@ -20,6 +20,13 @@ pub live last_reading = (@minute * steps_a_minute).floor() / steps_a_minute
 
 pub live is_done = @minute == bake_minutes
 
+// A design can't be saved without one of these, so nothing can change it during a bake.
+pub check OutOfOven {}
+
+pub fn check_out_of_oven() -> OutOfOven? {
+  if @is_in_oven { none } else { OutOfOven {} }
+}
+
 pub fn start() { @is_in_oven = true }
 
 pub fn stop() {

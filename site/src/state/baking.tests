@@ -43,6 +43,37 @@ test "nothing that's done while baking changes the saved design or the guide" {
   expect tab.stored(:local, "design") == saved and is_floury(tab, (30, 0))
 }
 
+test "no control of the oven changes the saved design, or what Undo and Redo will do" {
+  set_time_limit(120s)
+  tab = open_fresh_dough()
+  tab.set_frame_rate(2)
+  cut(tab, (-70, 0), (70, 0))
+  saved = tab.stored(:local, "design")
+  cut(tab, (-50, 40), (50, 40))
+  tab.click("Undo")
+
+  always(
+    () => tab.stored(:local, "design") == saved,
+    () => {
+      tab.click("Bake it")
+      wait(2s)
+      for label in ["Pause", "Show the crust's mesh", "Point out Cut 1", "Play"] {
+        tab.click(label)
+      }
+
+      tab.focus(css("#board"))
+      for key in ["space", "up", "up", "up", "space", "ctrl+shift+z"] { tab.press(key) }
+      wait(8s)
+      tab.click("Replay")
+      tab.type("Minutes in the oven", "20")
+      tab.click("Back to the dough")
+    },
+  )
+
+  tab.click("Redo")
+  expect board_label(tab) == "Floured dough with 2 cuts"
+}
+
 test "a cut that's half made when the loaf goes in is dropped" {
   set_time_limit(120s)
   tab = open_fresh_dough()

@@ -6,6 +6,7 @@ import widgets/toasts
 import ../scoring/cuts { cuts_of, is_overcrowded, max_cuts }
 import ../scoring/design { Design, Proof, Shape, Stroke, Style, Trail }
 import ../scoring/patterns { Pattern }
+import ./baking { OutOfOven }
 
 live saved = storage.slot(
   "design",
@@ -41,7 +42,7 @@ fn read_design(text: Str) -> Design? {
   if is_overcrowded(found) { none } else { found }
 }
 
-fn save(changed: Design) { @saved.set(changed) }
+fn save(changed: Design, _: OutOfOven) { @saved.set(changed) }
 
 // Another tab has changed the design, and Undo mustn't erase its work.
 fn forget_past() {
@@ -50,6 +51,7 @@ fn forget_past() {
 }
 
 fn change(make_change: fn(edit Design), keeps_selection: Bool = false) {
+  out_of_oven = baking.check_out_of_oven() else return
   if not keeps_selection { select(none) }
   var changed = copy @design
   make_change(edit changed)
@@ -61,7 +63,7 @@ fn change(make_change: fn(edit Design), keeps_selection: Bool = false) {
 
   if not @is_step_open { @history.record(@design) }
   @is_step_open = keeps_selection
-  save(changed)
+  save(changed, out_of_oven)
 }
 
 pub fn cut_along(trail: Trail) {
@@ -98,13 +100,15 @@ pub fn remove_selected() {
 }
 
 pub fn undo_change() {
+  out_of_oven = baking.check_out_of_oven() else return
   select(none)
   var earlier = copy @design
-  if @history.undo(edit earlier) { save(earlier) }
+  if @history.undo(edit earlier) { save(earlier, out_of_oven) }
 }
 
 pub fn redo_change() {
+  out_of_oven = baking.check_out_of_oven() else return
   select(none)
   var later = copy @design
-  if @history.redo(edit later) { save(later) }
+  if @history.redo(edit later) { save(later, out_of_oven) }
 }

@@ -29,6 +29,11 @@ pub view Board() {
     draw(canvas.get_context("2d") else return)
   }
 
+  <Canvas/>
+}
+
+// This may save a design, so it's kept apart from the drawing, which also shows the bake.
+view Canvas() {
   <canvas
     id="board"
     width={sharp.columns}
