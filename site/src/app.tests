@@ -98,6 +98,22 @@ test "a saved design that can't be read gives way to the first pattern" {
   expect board_label(tab) == "Floured dough with 31 cuts"
 }
 
+test "a saved stroke that's off the loaf isn't loaded, and isn't lost either" {
+  set_time_limit(120s)
+  tab = open_fresh_dough()
+  tab.store(:local, "design", `{"strokes":[{"trail":[{"x":0,"y":0},{"x":0,"y":900}]}]}`)
+  tab.reload()
+  expect tab.texts(css(".route")) == ["From the center to 6:00 (9.0 cm out)"]
+
+  off_loaf = `{"strokes":[{"trail":[{"x":1000,"y":1000},{"x":990,"y":900}]}]}`
+  tab.store(:local, "design", off_loaf)
+  expect tab.texts(css(".route")) == ["From the center to 6:00 (9.0 cm out)"]
+  tab.reload()
+  expect board_label(tab) == "Floured dough with 31 cuts"
+  tab.click("Fresh dough")
+  expect tab.stored(:local, "design.unread") == off_loaf
+}
+
 test "the dough can still be cut when storage is full" {
   set_time_limit(120s)
   tab = open_fresh_dough()

@@ -5,9 +5,6 @@ import ./design { Blade, Design, Shape, Stroke }
 import ./geometry { Point, distance_to_path, length, point, turned }
 import ./motifs { Part, sprigs }
 
-// More than this would be too many to number, or to cut before the dough slumps.
-pub const max_cuts = 240
-
 // A grain or a vein that's shorter than this, in millimeters, is left out.
 const shortest_sprig = 3.0
 
@@ -54,8 +51,6 @@ pub fn cuts_of(design: Design) -> List<Cut> {
 
   cuts
 }
-
-pub fn is_overcrowded(design: Design) -> Bool { cuts_of(design).size > max_cuts }
 
 // The stroke that a tap here means, if one of its cuts is within a fingertip of it.
 pub fn stroke_near(cuts: [Cut], at: Point) -> Int? {

@@ -91,7 +91,7 @@ pub fn Design.restyle(edit self, index: Int, style: Style) {
 }
 
 // Past this share of the way to the edge, the loaf's side is too steep to score.
-const scoring_reach = 0.92
+pub const scoring_reach = 0.92
 
 // This is 0 in the middle of the loaf, and 1 at its edge.
 pub fn Shape.reach(self, at: Point) -> F64 {

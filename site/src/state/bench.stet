@@ -1,10 +1,10 @@
 // The design that's being worked on. It's saved at each change, and only this file can change it.
-import json
 import storage
 import extra/undo
 import widgets/toasts
-import ../scoring/cuts { cuts_of, is_overcrowded, max_cuts }
+import ../scoring/cuts { cuts_of }
 import ../scoring/design { Design, Proof, Shape, Stroke, Style, Trail }
+import ../scoring/limits { Fitting, check_fit, read_design }
 import ../scoring/patterns { Pattern }
 import ./baking { OutOfOven }
 
@@ -37,12 +37,7 @@ pub live style = if @selected is some(index) and @design.strokes.get(index) is s
 pub live can_undo = @history.can_undo()
 pub live can_redo = @history.can_redo()
 
-fn read_design(text: Str) -> Design? {
-  found = try json.try_decode<Design>(text)
-  if is_overcrowded(found) { none } else { found }
-}
-
-fn save(changed: Design, _: OutOfOven) { @saved.set(changed) }
+fn save(changed: Fitting, _: OutOfOven) { @saved.set(changed.design) }
 
 // Another tab has changed the design, and Undo mustn't erase its work.
 fn forget_past() {
@@ -56,14 +51,14 @@ fn change(make_change: fn(edit Design), keeps_selection: Bool = false) {
   var changed = copy @design
   make_change(edit changed)
   if changed == @design { return }
-  if is_overcrowded(changed) {
-    toasts.show("A loaf has room for {max_cuts} cuts. Remove some, or use fewer repeats.")
+  fitting = check_fit(changed) catch misfit {
+    toasts.show(misfit.advice())
     return
   }
 
   if not @is_step_open { @history.record(@design) }
   @is_step_open = keeps_selection
-  save(changed, out_of_oven)
+  save(fitting, out_of_oven)
 }
 
 pub fn cut_along(trail: Trail) {
@@ -103,12 +98,16 @@ pub fn undo_change() {
   out_of_oven = baking.check_out_of_oven() else return
   select(none)
   var earlier = copy @design
-  if @history.undo(edit earlier) { save(earlier, out_of_oven) }
+  if @history.undo(edit earlier) { restore(earlier, out_of_oven) }
 }
 
 pub fn redo_change() {
   out_of_oven = baking.check_out_of_oven() else return
   select(none)
   var later = copy @design
-  if @history.redo(edit later) { save(later, out_of_oven) }
+  if @history.redo(edit later) { restore(later, out_of_oven) }
+}
+
+fn restore(version: Design, out_of_oven: OutOfOven) {
+  save(check_fit(version) catch _ { panic("every design in the history fitted") }, out_of_oven)
 }
