@@ -22,6 +22,10 @@ const halving_area = 8000.0
 // A tear gives as much as a cut of this many millimeters.
 const tear_depth = 8.0
 
+// A pass is deeper than an earlier one if it leaves this many times the slack. That's about 3% more
+// depth, which is less than one step of the blade's setting.
+const clearly_deeper = 1.1
+
 // A seam is a cut or a tear. The cuts are counted first, and then the tears as they start. An open
 // spring is still held by the dough beneath, which gives as much as `slack` mm of crust would.
 pub type Link = whole | open(seam: Int, slack: F64)
@@ -44,20 +48,43 @@ pub fn Crust.scored(shape: Shape, cuts: [Cut]) -> Crust {
   crust
 }
 
-// Where two cuts meet a spring, it belongs to the deeper one.
+// A spring is as slack as the deepest pass left it. But where two cuts run together, one of them
+// has all the springs that they share, or their one gash would be measured twice. That's the first,
+// unless the second is deeper there on the whole.
 fn Crust.score(edit self, cut: Cut) {
-  crossings = @mesh.crossings(cut.path)
-  cut_length = length(cut.path)
-  for crossing in crossings {
-    // The hand swings through an arc, so a cut has its full depth only in the middle.
-    depth = depth_reached(cut.blade) * (pi * crossing.along / cut_length).sin().abs().pow(0.6)
-    slack = slack_for(depth, min(crossing.along, cut_length - crossing.along))
-    if slack > @links[crossing.spring].slack() {
-      @links[crossing.spring] = :open(@cut_springs.size, slack)
+  seam = @cut_springs.size
+  nicks = nicks_of(@mesh, cut)
+  var lead_over = Map<Int, F64>()
+  for nick in nicks {
+    if @links[nick.spring] is :open(owner, slack) {
+      lead_over.get_or_insert(owner, 0.0) += nick.slack - clearly_deeper * slack
     }
   }
 
-  @cut_springs.push(crossings.map(crossing => crossing.spring))
+  for nick in nicks {
+    @links[nick.spring] = match @links[nick.spring] {
+      :whole => :open(seam, nick.slack)
+      :open(owner, slack) => {
+        takes_over = lead_over.get(owner) is some(lead) and lead > 0.0
+        :open(if takes_over { seam } else { owner }, max(slack, nick.slack))
+      }
+    }
+  }
+
+  @cut_springs.push(nicks.map(nick => nick.spring))
+}
+
+// What one cut does to a spring that it crosses.
+data Nick { spring: Int, slack: F64 }
+
+fn nicks_of(mesh: Mesh, cut: Cut) -> List<Nick> {
+  cut_length = length(cut.path)
+  mesh.crossings(cut.path).map(crossing => {
+    // The hand swings through an arc, so a cut has its full depth only in the middle.
+    depth = depth_reached(cut.blade) * (pi * crossing.along / cut_length).sin().abs().pow(0.6)
+    from_end = min(crossing.along, cut_length - crossing.along)
+    Nick { spring: crossing.spring, slack: slack_for(depth, from_end) }
+  })
 }
 
 // A tilted blade spends some of its depth going sideways.

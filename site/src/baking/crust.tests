@@ -1,16 +1,27 @@
+import math
 import ../scoring/cuts { cuts_of }
-import ../scoring/design { Design, Stroke }
+import ../scoring/design { Design, Stroke, Style }
 import ../scoring/samples { across, line }
 import ./opening { Opening }
 
-// How wide each cut is after a usual rise, if the crust holds.
-fn widths(strokes: [Stroke], shape: Shape = :round) -> List<F64> {
+// How wide each cut is along its length after a usual rise, if the crust holds.
+fn profiles(strokes: [Stroke], shape: Shape = :round) -> List<List<F64>> {
   cuts = cuts_of(Design { shape, strokes })
   crust = Crust.scored(shape, cuts)
   List.filled_by(cuts.size, i => {
     sections = Opening.of(crust, i, cuts[i].path, crust.cut_springs[i]).sections
-    (sections.map(section => section.gap).max() else 0.0) * crust.tension(1.0)
+    tension = crust.tension(1.0)
+    sections.map(section => section.gap * tension)
   })
+}
+
+fn widths(strokes: [Stroke], shape: Shape = :round) -> List<F64> {
+  profiles(strokes, shape: shape).map(profile => profile.max() else 0.0)
+}
+
+// The sections are evenly spaced, so this is in proportion to the area that has opened.
+fn total_opening(strokes: [Stroke]) -> F64 {
+  math.sum_of(profiles(strokes).flat_map(profile => profile), width => width)
 }
 
 fn worst_strain(strokes: [Stroke]) -> Int {
@@ -44,6 +55,35 @@ test "a second pass through a cut adds nothing, unless it's deeper" {
   expect widths([across(0), across(0)]) == [once, 0.0]
   [first, second] = widths([across(0, depth: 2), across(0)]) else panic("two cuts")
   expect first < 1.0 and second.is_near(once, 0.01)
+}
+
+test "a second pass adds nothing when it's drawn back the other way" {
+  (from, to) = each(((-60, 0), (60, 0)), ((-42, -43), (42, 43)), ((10, -70), (-25, 31)))
+  [first, second] = widths([line(from, to), line(to, from)]) else panic("two cuts")
+  expect first.is_near(widths([line(from, to)])[0], 0.01) and second == 0.0
+}
+
+test "a copy that lands on its own line adds nothing" {
+  [first, second] = widths([line((-60, 0), (60, 0), style: Style { copies: 2 })]) else panic("two")
+  expect first.is_near(widths([across(0)])[0], 0.01) and second == 0.0
+}
+
+test "a second pass that's just a millimeter deeper takes over the gash" {
+  depth = each(1, 7, 14)
+  deeper = line((60, 0), (-60, 0), style: Style { blade: Blade { depth: depth + 1 } })
+  [first, second] = widths([across(0, depth: depth), deeper]) else panic("two cuts")
+  expect first == 0.0 and second.is_near(widths([deeper])[0], 0.01)
+}
+
+// A hand misses each end by a millimeter or so. That frees some slivers of crust, but the two
+// passes together still open about as much as one.
+test "a gash that's retraced by hand isn't measured twice" {
+  set_time_limit(120s)
+  (x, y) = each((60, 0), (42, 43), (17, -58))
+  (miss, other_miss) = each((0, 1), (1, 1), (-1, 1), (1, 0))
+  (first, second) = (line((-x, -y), (x, y)), line((x + miss, y - miss), (other_miss - x, -y)))
+  expect 0.95 < total_opening([first, second]) / total_opening([first]) < 1.2
+  expect (widths([first, second]).max() else 0.0) > 0.75 * widths([first])[0]
 }
 
 test "a long deep cut brings the strain under the limit, and a scratch doesn't" {

@@ -26,11 +26,13 @@ fn section_at(crust: Crust, seam: Int, springs: [Int], at: Point, left: Point) -
     weight = (-(crust.mesh.middle(index) - at).length_squared() / 12.0).exp()
     shift += crust.shifts[spring.from].mix(crust.shifts[spring.to], 0.5) * weight
     shift_weight += weight
+
+    // A spring that crosses at a slant sees only part of the gap. One that belongs to another seam
+    // counts as shut here, since its gap is measured there.
+    squareness = spring.heading.dot(left).abs()
+    gap_weight += squareness * squareness * weight
     if crust.links[index] is :open(owner, _) and owner == seam {
-      // A spring that crosses at a slant sees only part of the gap.
-      squareness = spring.heading.dot(left).abs()
       gap += crust.gap(index) * squareness * weight
-      gap_weight += squareness * squareness * weight
     }
   }
 

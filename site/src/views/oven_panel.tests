@@ -35,6 +35,17 @@ test "the table's figures agree with the loaf that's drawn" {
   expect is_brown(tab, (0, 0))
 }
 
+test "a line that's cut there and back is one gash in the table" {
+  set_time_limit(120s)
+  tab = open_fresh_dough()
+  cut(tab, (-60, 0), (60, 0))
+  cut(tab, (60, 0), (-60, 0))
+  bake_at_once(tab)
+  widths = tab.texts(css(".blooms td:nth-child(2)")).map(cell => number_in(cell).round())
+  expect widths == [37.0, 0.0]
+  expect tab.texts(css(".blooms td:nth-child(4)")) == ["100%", "0%"]
+}
+
 test "an uncut loaf bursts, and its strain nears the limit just before" {
   set_time_limit(120s)
   tab = open_fresh_dough()
