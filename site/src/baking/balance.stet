@@ -15,8 +15,8 @@ const grip = (spacing / slack_reach).powi(2)
 const tolerance = 0.01
 
 // `shifts` has how far each node has slid, for each unit of tension. This improves on the ones that
-// it's given, by the method of conjugate gradients.
-pub fn settle(mesh: Mesh, stiffness: [F64], edit shifts: List<Point>, max_steps: Int) {
+// it's given, by the method of conjugate gradients, and says whether they came to rest.
+pub fn settle(mesh: Mesh, stiffness: [F64], edit shifts: List<Point>, max_steps: Int) -> Bool {
   var response = List.filled(shifts.size, Point.zero())
   resist(mesh, stiffness, shifts, edit response)
   var unbalanced = released_pull(mesh, stiffness)
@@ -25,7 +25,7 @@ pub fn settle(mesh: Mesh, stiffness: [F64], edit shifts: List<Point>, max_steps:
   var direction = copy unbalanced
   var error = dot(unbalanced, unbalanced)
   for _ in 0..max_steps {
-    if error < tolerance * tolerance { return }
+    if error < tolerance * tolerance { break }
     resist(mesh, stiffness, direction, edit response)
     stride = error / dot(direction, response)
     for i in 0..shifts.size {
@@ -36,6 +36,8 @@ pub fn settle(mesh: Mesh, stiffness: [F64], edit shifts: List<Point>, max_steps:
     last_error = replace(edit error, dot(unbalanced, unbalanced))
     for i, force in unbalanced { direction[i] = force + direction[i] * (error / last_error) }
   }
+
+  error < tolerance * tolerance
 }
 
 // The force on each node that weakened springs no longer hold back.

@@ -2,7 +2,7 @@ import ../scoring/geometry { distance, point }
 
 fn settled(mesh: Mesh, stiffness: [F64]) -> List<Point> {
   var shifts = List.filled(mesh.nodes.size, Point.zero())
-  settle(mesh, stiffness, edit shifts, 500)
+  expect settle(mesh, stiffness, edit shifts, 500)
   shifts
 }
 
@@ -28,6 +28,12 @@ test "an even crust pulls back alike from both sides of a slit, and less so furt
   (above, below) = (shifts[node_near(mesh, -1.1)].y, shifts[node_near(mesh, 1.1)].y)
   expect above < -20.0 and (above + below).abs() < 2.0
   expect 0.0 < shifts[node_near(mesh, 70.3)].y < below / 2.0
+}
+
+test "a mesh that's still sliding isn't said to be at rest" {
+  mesh = Mesh.over(:round)
+  var shifts = List.filled(mesh.nodes.size, Point.zero())
+  expect not settle(mesh, slit(mesh), edit shifts, 16)
 }
 
 test "at rest, the forces on every node cancel" {

@@ -10,6 +10,10 @@ import ./tear { Tear }
 // Strain is counted in whole numbers, on a scale where the crust can bear this much.
 pub const strain_limit = 10_000
 
+// A strain that's read before the crust is at rest can be too high, by 2.4% at most in 400 random
+// designs. So such a reading is only trusted if it's past this.
+const sure_strain = 10_400
+
 // The most that a whole spring can stretch, as a share of its length.
 const breaking_stretch = 0.72
 
@@ -36,9 +40,12 @@ pub type Crust {
   pub readonly shifts: List<Point>,
   pub readonly cut_springs: List<List<Int>> = [],
   pub readonly tears: List<Tear> = [],
+  pub readonly is_at_rest: Bool = false,
 }
 
 pub fn Crust.scored(shape: Shape, cuts: [Cut]) -> Crust {
+  claim result.is_at_rest
+
   mesh = Mesh.over(shape)
   links = List.filled(mesh.springs.size, Link.whole)
   shifts = List.filled(mesh.nodes.size, Point.zero())
@@ -103,10 +110,30 @@ fn Link.slack(self) -> F64 {
 
 fn Link.stiffness(self) -> F64 { spacing / (spacing + @slack()) }
 
-pub fn Crust.settle(edit self, max_steps: Int = 500) {
-  claim identical(@links, old @links)
+fn Crust.slide(edit self, max_steps: Int) {
+  @is_at_rest = balance.settle(@mesh, @links.map(link => link.stiffness()), edit @shifts, max_steps)
+}
 
-  balance.settle(@mesh, @links.map(link => link.stiffness()), edit @shifts, max_steps)
+pub fn Crust.settle(edit self) {
+  claim @is_at_rest and identical(@links, old @links)
+
+  @slide(500)
+  if not @is_at_rest {
+    panic("the dough's grip brings any crust to rest in fewer steps")
+  }
+}
+
+// Whether the strains can be trusted to say if a spring breaks.
+pub spec fn Crust.is_decided(self, rise: F64) -> Bool {
+  @is_at_rest or any strain in @strains(rise) { 100 * strain > 104 * strain_limit }
+}
+
+// A running tear doesn't wait for the far side of the loaf to settle, unless it's a close call.
+pub fn Crust.settle_enough(edit self, rise: F64) {
+  claim @is_decided(rise) and identical(@links, old @links)
+
+  @slide(16)
+  if not @strains(rise).any(strain => strain > sure_strain) { @settle() }
 }
 
 // How far a spring is stretched for each unit of tension, as a share of its length.
@@ -145,9 +172,10 @@ pub fn Crust.strains(self, rise: F64) -> List<Int> {
 
 // Breaks the most strained spring if it's past the limit, and says which that was.
 pub fn Crust.tear_worst(edit self, rise: F64) -> Int? {
+  proved require @is_decided(rise)
   spec before = old @strains(rise)
   claim (result is none) == every strain in before { strain <= strain_limit }
-  claim if result is none { identical(self, old self) }
+  claim if result is none { identical(self, old self) } else { not @is_at_rest }
   claim if result is some(torn) {
     before[torn] > strain_limit and every strain in before { strain <= before[torn] }
   }
@@ -166,6 +194,7 @@ pub fn Crust.tear_worst(edit self, rise: F64) -> Int? {
 }
 
 fn Crust.tear(edit self, spring: Int) {
+  @is_at_rest = false
   at = @mesh.middle(spring)
   index = @tears.find_where(tear => tear.reaches(at)) else @tears.size
   if index == @tears.size { @tears.push(Tear.across(at, @mesh.springs[spring].heading)) }

@@ -54,19 +54,18 @@ pub fn rise_at(design: Design, minute: F64) -> F64 {
 
 // Lets the crust tear until it can bear this rise. Returns where it began to, if it did.
 fn relieve(edit crust: Crust, rise: F64) -> Point? {
+  proved require crust.is_at_rest
+
   // A crust that can bear the rise comes to no harm, and none is left holding more than it can.
   claim if (old crust.strains(rise)).all(strain => strain <= strain_limit) {
     result is none and identical(crust, old crust)
   }
 
-  claim every strain in crust.strains(rise) { strain <= strain_limit }
+  claim crust.is_at_rest and every strain in crust.strains(rise) { strain <= strain_limit }
 
   first = try crust.tear_worst(rise)
   loop {
-    // A running tear doesn't wait for the far side of the loaf to settle, but a halted one does.
-    crust.settle(max_steps: 16)
-    if crust.tear_worst(rise) is not none { continue }
-    crust.settle()
+    crust.settle_enough(rise)
     if crust.tear_worst(rise) is none { return crust.mesh.middle(first) }
   }
 }

@@ -31,6 +31,43 @@ test "a burst starts at the worst spot, as soon as that passes the limit" {
   expect distance_to_path(tear.sections.map(section => section.at), burst.at) < 3.0
 }
 
+// Tears as `relieve` does, but before each step also lets a copy of the crust come to rest.
+fn tear_under_watch(edit crust: Crust, rise: F64) -> Int {
+  var torn = 0
+  loop {
+    var rested = copy crust
+    rested.settle()
+    (as_read, at_rest) = (crust.strains(rise), rested.strains(rise))
+    spring = crust.tear_worst(rise) else return torn
+    expect at_rest[spring] > strain_limit
+
+    // The reading is off by less than the 4% that's allowed for, and so is the choice of spring.
+    expect 100 * as_read[spring] < 103 * at_rest[spring]
+    expect at_rest.all(strain => 100 * strain < 103 * at_rest[spring])
+    torn += 1
+    crust.settle_enough(rise)
+  }
+}
+
+// The uncut loaf once tore a spring whose strain at rest was 9,989.
+test "each spring that a running tear breaks is past the limit at rest too" {
+  set_time_limit(300s)
+  design = each(
+    Design {},
+    Design { strokes: [line((-30, 0), (30, 0))] },
+    Design { shape: :oval, proofing: :young, strokes: [across(30, depth: 6)] },
+  )
+
+  var crust = Crust.scored(design.shape, cuts_of(design))
+  var torn = 0
+  for half_minutes in 1..=36 {
+    torn += tear_under_watch(edit crust, rise_at(design, F64(half_minutes) / 2.0))
+  }
+
+  // Those were the very steps that the oven takes.
+  expect torn > 50 and bake(design).stages.last()?.strains == crust.strains(1.0)
+}
+
 test "a cut that's too short rips on from its end" {
   set_time_limit(120s)
   at = burst_of(bake(Design { strokes: [line((-30, 0), (30, 0))] })).at
