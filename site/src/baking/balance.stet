@@ -3,6 +3,7 @@
 // An uncut crust just swells with the dough. Where a spring has been weakened, the crust on either
 // side pulls back, and slides until the dough's grip holds it. That slackens the crust for some
 // way around, which is why a second cut there has less to open it.
+import math
 import ../scoring/geometry { Point }
 import ./mesh { Mesh, spacing }
 
@@ -18,22 +19,22 @@ const tolerance = 0.01
 // it's given, by the method of conjugate gradients, and says whether they came to rest.
 pub fn settle(mesh: Mesh, stiffness: [F64], edit shifts: List<Point>, max_steps: Int) -> Bool {
   var response = List.filled(shifts.size, Point.zero())
-  resist(mesh, stiffness, shifts, edit response)
+  _ = resist(mesh, stiffness, shifts, edit response)
   var unbalanced = released_pull(mesh, stiffness)
   for i, force in response { unbalanced[i] -= force }
 
   var direction = copy unbalanced
-  var error = dot(unbalanced, unbalanced)
+  var error = math.sum_of(unbalanced, force => force.length_squared())
   for _ in 0..max_steps {
     if error < tolerance * tolerance { break }
-    resist(mesh, stiffness, direction, edit response)
-    stride = error / dot(direction, response)
+    stride = error / resist(mesh, stiffness, direction, edit response)
+    last_error = replace(edit error, 0.0)
     for i in 0..shifts.size {
       shifts[i] += direction[i] * stride
       unbalanced[i] -= response[i] * stride
+      error += unbalanced[i].length_squared()
     }
 
-    last_error = replace(edit error, dot(unbalanced, unbalanced))
     for i, force in unbalanced { direction[i] = force + direction[i] * (error / last_error) }
   }
 
@@ -44,6 +45,7 @@ pub fn settle(mesh: Mesh, stiffness: [F64], edit shifts: List<Point>, max_steps:
 fn released_pull(mesh: Mesh, stiffness: [F64]) -> List<Point> {
   var forces = List.filled(mesh.nodes.size, Point.zero())
   for i, spring in mesh.springs {
+    if stiffness[i] == 1.0 { continue }
     force = spring.heading * ((1.0 - stiffness[i]) * spring.load * spacing)
     forces[spring.to] += force
     forces[spring.from] -= force
@@ -52,19 +54,26 @@ fn released_pull(mesh: Mesh, stiffness: [F64]) -> List<Point> {
   forces
 }
 
-// Sets `forces` to what it takes to hold the nodes at these shifts.
-fn resist(mesh: Mesh, stiffness: [F64], shifts: [Point], edit forces: List<Point>) {
-  for i, shift in shifts { forces[i] = shift * grip }
-  for i, spring in mesh.springs {
-    force =
-      spring.heading * (stiffness[i] * spring.heading.dot(shifts[spring.to] - shifts[spring.from]))
-    forces[spring.to] += force
-    forces[spring.from] -= force
-  }
-}
+// Sets `forces` to what it takes to hold the nodes at these shifts, and returns their dot product.
+// Most of a bake is spent here, so it visits each node once, with the springs that end there.
+fn resist(mesh: Mesh, stiffness: [F64], shifts: [Point], edit forces: List<Point>) -> F64 {
+  var work = 0.0, next = 0
+  for node, shift in shifts {
+    var total = shift * grip
+    var node_work = total.dot(shift)
+    while next < mesh.springs.size and mesh.springs[next].to == node {
+      spring = mesh.springs[next]
+      extension = spring.heading.dot(shift - shifts[spring.from])
+      pull = stiffness[next] * extension
+      total += spring.heading * pull
+      forces[spring.from] -= spring.heading * pull
+      node_work += pull * extension
+      next += 1
+    }
 
-fn dot(first: [Point], second: [Point]) -> F64 {
-  var total = 0.0
-  for i in 0..first.size { total += first[i].dot(second[i]) }
-  total
+    forces[node] = total
+    work += node_work
+  }
+
+  work
 }

@@ -110,7 +110,10 @@ fn Link.slack(self) -> F64 {
 
 fn Link.stiffness(self) -> F64 { spacing / (spacing + @slack()) }
 
-fn Crust.slide(edit self, max_steps: Int) {
+// Moves the crust some of the way toward rest.
+pub fn Crust.slide(edit self, max_steps: Int) {
+  claim identical(@links, old @links)
+
   @is_at_rest = balance.settle(@mesh, @links.map(link => link.stiffness()), edit @shifts, max_steps)
 }
 
@@ -121,19 +124,6 @@ pub fn Crust.settle(edit self) {
   if not @is_at_rest {
     panic("the dough's grip brings any crust to rest in fewer steps")
   }
-}
-
-// Whether the strains can be trusted to say if a spring breaks.
-pub spec fn Crust.is_decided(self, rise: F64) -> Bool {
-  @is_at_rest or any strain in @strains(rise) { 100 * strain > 104 * strain_limit }
-}
-
-// A running tear doesn't wait for the far side of the loaf to settle, unless it's a close call.
-pub fn Crust.settle_enough(edit self, rise: F64) {
-  claim @is_decided(rise) and identical(@links, old @links)
-
-  @slide(16)
-  if not @strains(rise).any(strain => strain > sure_strain) { @settle() }
 }
 
 // How far a spring is stretched for each unit of tension, as a share of its length.
@@ -170,14 +160,14 @@ pub fn Crust.strains(self, rise: F64) -> List<Int> {
   })
 }
 
-// Breaks the most strained spring if it's past the limit, and says which that was.
+// Breaks the most strained spring if it's surely past the limit, and says which that was.
 pub fn Crust.tear_worst(edit self, rise: F64) -> Int? {
-  proved require @is_decided(rise)
   spec before = old @strains(rise)
-  claim (result is none) == every strain in before { strain <= strain_limit }
+  spec needed = if old @is_at_rest { strain_limit } else { strain_limit * 104 / 100 }
+  claim (result is none) == every strain in before { strain <= needed }
   claim if result is none { identical(self, old self) } else { not @is_at_rest }
   claim if result is some(torn) {
-    before[torn] > strain_limit and every strain in before { strain <= before[torn] }
+    before[torn] > needed and every strain in before { strain <= before[torn] }
   }
 
   // Of the whole springs, that one opens, and no other.
@@ -187,7 +177,7 @@ pub fn Crust.tear_worst(edit self, rise: F64) -> Int? {
 
   strains = @strains(rise)
   worst = try strains.max()
-  if worst <= strain_limit { return none }
+  if worst <= (if @is_at_rest { strain_limit } else { sure_strain }) { return none }
   spring = strains.find(worst) else panic("the worst strain is one of them")
   @tear(spring)
   spring

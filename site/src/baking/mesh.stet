@@ -14,6 +14,7 @@ const unevenness = Noise { grid_spacing: 45.0, seed: 4, octaves: 4, gain: 0.7 }
 // `from` and `to` are nodes. `load` is how much the rise stretches the spring in an uncut loaf.
 pub data Spring { from: Int, to: Int, heading: Point, load: F64 }
 
+// The springs are in the order of their `to`, and each comes from an earlier node.
 pub data Mesh { nodes: List<Point>, springs: List<Spring> }
 
 pub fn Mesh.over(shape: Shape) -> Mesh {

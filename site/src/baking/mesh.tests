@@ -11,6 +11,13 @@ test "the mesh covers the loaf with equal triangles" {
   )
 }
 
+// Settling relies on this.
+test "the springs are in the order of the nodes that they end at" {
+  springs = Mesh.over(each(Shape.round, Shape.oval)).springs
+  expect springs.all(spring => spring.from < spring.to)
+  expect every i in 1..springs.size { springs[i - 1].to <= springs[i].to }
+}
+
 test "a cut between two rows meets two springs for each node that it passes" {
   mesh = Mesh.over(:round)
   crossings = mesh.crossings([point(-25.0, 0.0), point(1.0, 0.0), point(25.0, 0.0)])

@@ -65,7 +65,10 @@ fn relieve(edit crust: Crust, rise: F64) -> Point? {
 
   first = try crust.tear_worst(rise)
   loop {
-    crust.settle_enough(rise)
+    // A running tear doesn't wait for the far side of the loaf to settle, but a doubtful one does.
+    crust.slide(16)
+    if crust.tear_worst(rise) is not none { continue }
+    crust.settle()
     if crust.tear_worst(rise) is none { return crust.mesh.middle(first) }
   }
 }

@@ -38,14 +38,19 @@ fn tear_under_watch(edit crust: Crust, rise: F64) -> Int {
     var rested = copy crust
     rested.settle()
     (as_read, at_rest) = (crust.strains(rise), rested.strains(rise))
-    spring = crust.tear_worst(rise) else return torn
+    spring = crust.tear_worst(rise) else {
+      if crust.is_at_rest { return torn }
+      crust = rested
+      continue
+    }
+
     expect at_rest[spring] > strain_limit
 
     // The reading is off by less than the 4% that's allowed for, and so is the choice of spring.
     expect 100 * as_read[spring] < 103 * at_rest[spring]
     expect at_rest.all(strain => 100 * strain < 103 * at_rest[spring])
     torn += 1
-    crust.settle_enough(rise)
+    crust.slide(16)
   }
 }
 
