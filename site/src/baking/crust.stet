@@ -42,9 +42,14 @@ pub type Crust {
   pub readonly tears: List<Tear> = [],
   pub readonly is_at_rest: Bool = false,
 }
+  // Only the blade and a tear can open a spring, and nothing mends one.
+  claim every method except [score, tear, tear_worst] {
+    identical(@links, old @links) and identical(@tears, old @tears)
+  }
+  claim every method { identical(@mesh, old @mesh) }
 
 pub fn Crust.scored(shape: Shape, cuts: [Cut]) -> Crust {
-  claim result.is_at_rest
+  claim result.is_at_rest and result.tears.is_empty()
 
   mesh = Mesh.over(shape)
   links = List.filled(mesh.springs.size, Link.whole)
@@ -112,13 +117,11 @@ fn Link.stiffness(self) -> F64 { spacing / (spacing + @slack()) }
 
 // Moves the crust some of the way toward rest.
 pub fn Crust.slide(edit self, max_steps: Int) {
-  claim identical(@links, old @links)
-
   @is_at_rest = balance.settle(@mesh, @links.map(link => link.stiffness()), edit @shifts, max_steps)
 }
 
 pub fn Crust.settle(edit self) {
-  claim @is_at_rest and identical(@links, old @links)
+  claim @is_at_rest
 
   @slide(500)
   if not @is_at_rest {
@@ -160,6 +163,20 @@ pub fn Crust.strains(self, rise: F64) -> List<Int> {
   })
 }
 
+pub spec fn Crust.whole_count(self) -> Int { @links.count(link => link is :whole) }
+
+pub spec fn Crust.bears(self, rise: F64) -> Bool {
+  every strain in @strains(rise) { strain <= strain_limit }
+}
+
+// Whether this spring is past the limit, and no other is more strained.
+pub spec fn Crust.is_first_to_go(self, rise: F64, spring: Int) -> Bool {
+  strains = @strains(rise)
+  0 <= spring < strains.size
+    and strains[spring] > strain_limit
+    and every strain in strains { strain <= strains[spring] }
+}
+
 // Breaks the most strained spring if it's surely past the limit, and says which that was.
 pub fn Crust.tear_worst(edit self, rise: F64) -> Int? {
   spec before = old @strains(rise)
@@ -171,9 +188,10 @@ pub fn Crust.tear_worst(edit self, rise: F64) -> Int? {
   }
 
   // Of the whole springs, that one opens, and no other.
-  claim every i, link in old @links {
-    if link is :whole { (@links[i] is :whole) == (result != i) }
-  }
+  claim @links.size == old @links.size
+  claim every i, link in old @links { (@links[i] is :whole) == (link is :whole and result != i) }
+  claim if result is some(torn) { (old @links)[torn] is :whole and not @tears.is_empty() }
+  claim if result is not none { @whole_count() < (old self).whole_count() }
 
   strains = @strains(rise)
   worst = try strains.max()

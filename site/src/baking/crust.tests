@@ -28,6 +28,29 @@ fn worst_strain(strokes: [Stroke]) -> Int {
   Crust.scored(:round, cuts_of(Design { strokes })).strains(1.0).max() else 0
 }
 
+// The claims on tearing take these strains on trust.
+test "an uncut crust is at its limit where the rise stretches it by 72%" {
+  crust = Crust.scored(:oval, [])
+  rise = each(0.0, 0.5, 1.25)
+  for i, strain in crust.strains(rise) {
+    stretch = 0.88 * rise * crust.mesh.springs[i].load
+    expect (F64(strain) - 10_000.0 * stretch / 0.72).abs() <= 1.0
+  }
+}
+
+test "beside a cut, a spring's strain follows how far its ends have moved apart" {
+  crust = Crust.scored(:round, cuts_of(Design { strokes: [line((-30, -10), (40, 25))] }))
+  tension = crust.tension(1.0)
+  expect 0.5 < tension < 0.88
+  for i, strain in crust.strains(1.0) {
+    spring = crust.mesh.springs[i]
+    along = crust.mesh.nodes[spring.to] - crust.mesh.nodes[spring.from]
+    apart = along * spring.load + crust.shifts[spring.to] - crust.shifts[spring.from]
+    stretch = if crust.links[i] is :whole { tension * apart.dot(along) / 6.25 } else { 0.0 }
+    expect (F64(strain) - 10_000.0 * max(stretch, 0.0) / 0.72).abs() <= 1.01
+  }
+}
+
 test "a deeper cut opens wider" {
   opened = [2, 4, 8, 15].map(depth => widths([across(0, depth: depth)])[0])
   expect opened[0] < 2.0 < opened[1] < opened[2] < opened[3] < 45.0

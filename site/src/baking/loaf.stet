@@ -31,6 +31,10 @@ pub fn Loaf.at(bake: Bake, minute: F64) -> Loaf {
 }
 
 pub fn gashes_at(bake: Bake, minute: F64) -> List<Gash> {
+  // Each cut has its gash, and the tears come after those.
+  claim result.size == stage_at(bake, minute).openings.size
+  claim every seam, it in result { it.is_torn == (seam >= bake.cuts.size) }
+
   openings = stage_at(bake, minute).openings
   tension = tension_at(bake, minute)
   List.filled_by(openings.size, seam => gash(openings[seam], tension, bake.cuts.get(seam)?.blade))

@@ -4,15 +4,33 @@ import random
 import ../painting/frame { Frame, board_height, board_width }
 import ../painting/painter
 import ../scoring/design { Blade, Design, Motif, Shape, Stroke, Style }
-import ../scoring/geometry { Point, point }
+import ../scoring/geometry { Point, distance_to_path, point }
 import ../scoring/samples { line }
 import ../scoring/tracing { trail_of }
+import ./crust { Crust }
 import ./loaf { Loaf }
-import ./oven
+import ./oven { Bake }
 import ./report
+
+// Scoring could otherwise open the crust anywhere, and no claim on tearing would notice.
+fn expect_open_only_where_cut(bake: Bake) {
+  for spring, link in Crust.scored(bake.design.shape, bake.cuts).links {
+    if link is :open(seam, _) {
+      expect distance_to_path(bake.cuts[seam].path, bake.mesh.middle(spring)) < 1.26
+    }
+  }
+}
+
+fn expect_first_tear_at_burst(bake: Bake) {
+  burst = bake.burst else return
+  tear = bake.stages[1].openings[bake.cuts.size]
+  expect distance_to_path(tear.sections.map(section => section.at), burst.at) < 5.0
+}
 
 fn expect_sound_bake(design: Design) {
   bake = oven.bake(design)
+  expect_open_only_where_cut(bake)
+  expect_first_tear_at_burst(bake)
   for half_minutes in 0..=40 {
     expect report.strain_percent(bake, F64(half_minutes) / 2.0) <= 100
   }

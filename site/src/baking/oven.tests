@@ -1,8 +1,18 @@
+import ../scoring/design { Proof }
 import ../scoring/geometry { distance, distance_to_path, point }
 import ../scoring/samples { across, line }
 import ./crust { strain_limit }
 
 fn burst_of(baked: Bake) -> Burst { baked.burst else panic("it didn't burst") }
+
+// The claims ask about the rise only at half minutes, and only until the crust sets.
+test "the rise starts at nothing, never falls, and is over at minute 18" {
+  (proofing, most) = each((Proof.young, 1.25), (Proof.ready, 1.0), (Proof.tired, 0.7))
+  rises = List.filled_by(401, tenths => rise_at(Design { proofing }, F64(tenths) / 10.0))
+  expect rises[0] == 0.0 and rises[135].is_near(0.875 * most, 1e-9)
+  expect every i in 0..180 { rises[i] < rises[i + 1] }
+  expect rises[180..].all(rise => rise == most)
+}
 
 test "a well scored loaf doesn't burst" {
   baked = bake(Design { strokes: [across(-20), across(20)] })

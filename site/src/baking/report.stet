@@ -1,6 +1,7 @@
 // What there is to say about a bake, at one minute of it.
 import fields
 import math
+import ../scoring/design { Design }
 import ../scoring/geometry { Point }
 import ../scoring/guide
 import ./crust { strain_limit }
@@ -72,13 +73,27 @@ pub fn strain_percent(bake: Bake, minute: F64) -> Int {
 }
 
 pub fn burst_by(bake: Bake, minute: F64) -> Burst? {
+  claim (result is not none) == (bake.burst is some(first) and first.minute <= minute)
+  claim result is none or identical(result, bake.burst)
+
   burst = try bake.burst
   if burst.minute <= minute { burst } else { none }
+}
+
+// At any minute of any bake, there's a gash for every cut. There are more, which are the tears,
+// just when a burst is reported.
+pub proof fn tears_show_with_the_burst(design: Design, minute: F64) {
+  claim if oven.bake(design) returns baked and gashes_at(baked, minute) returns gashes {
+    gashes.size >= baked.cuts.size
+      and (gashes.size > baked.cuts.size) == (burst_by(baked, minute) is not none)
+  }
 }
 
 pub data Verdict { title: Text, detail: Text }
 
 pub fn verdict(bake: Bake, minute: F64) -> Verdict {
+  claim (result.title == "The crust burst") == (burst_by(bake, minute) is not none)
+
   if burst_by(bake, minute) is some(burst) {
     cure = if bake.cuts.is_empty() {
       "Give the rise a way out, with a long, deep cut."
