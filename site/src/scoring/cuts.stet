@@ -1,7 +1,7 @@
 // Works out every pass of the blade that a design takes. The dough, the oven and the guide all
 // work from this one list.
 import math { tau }
-import ./design { Blade, Design, Shape, Stroke }
+import ./design { Blade, Design, Shape, Stroke, Style }
 import ./geometry { Point, distance_to_path, length, point, turned }
 import ./motifs { Part, sprigs }
 
@@ -12,11 +12,18 @@ const shortest_sprig = 3.0
 // very line that was drawn, or one of its repeats.
 pub data Cut { stroke: Int, is_drawn: Bool, part: Part, blade: Blade, path: List<Point> }
 
+spec fn is_repeated(style: Style) -> Bool { style.motif != :line or style.copies > 1 }
+
 pub fn cuts_of(design: Design) -> List<Cut> {
   // Each drawn line is here once, in the order in which they were made.
   claim result.filter(cut => cut.is_drawn).map(cut => cut.stroke)
     == range_list(0, design.strokes.size)
   claim every i in 1..result.size { result[i - 1].stroke <= result[i].stroke }
+
+  // A repeat comes right after the line that it repeats, or after another repeat of that.
+  claim every i, cut in result {
+    cut.is_drawn or (i > 0 and result[i - 1].stroke == cut.stroke)
+  }
 
   // Nobody is told to make a drawn cut with another's blade, or in another's place.
   claim every cut in result {
@@ -25,6 +32,11 @@ pub fn cuts_of(design: Design) -> List<Cut> {
         and cut.blade == stroke.style.blade
         and identical(cut.path, drawn_path(design.shape, stroke))
     }
+  }
+
+  // A plain line with no copies is cut just once.
+  claim every cut in result {
+    cut.is_drawn or (design.strokes.get(cut.stroke) is some(stroke) and is_repeated(stroke.style))
   }
 
   var cuts = List<Cut>()
@@ -59,6 +71,9 @@ pub fn stroke_near(cuts: [Cut], at: Point) -> Int? {
 }
 
 fn drawn_path(shape: Shape, stroke: Stroke) -> List<Point> {
+  claim result.size == stroke.trail.size
+  claim every i, spot in stroke.trail { identical(result[i], shape.point_at(spot)) }
+
   stroke.trail.map(spot => shape.point_at(spot))
 }
 
@@ -70,6 +85,8 @@ data Repeat { part: Part, blade: Blade, path: List<Point> }
 
 // The stroke's own grains or veins, and then each copy of the whole motif, going clockwise.
 fn repeats(shape: Shape, stroke: Stroke) -> List<Repeat> {
+  claim is_repeated(stroke.style) or result.is_empty()
+
   stem = Repeat {
     part: main_part(stroke),
     blade: stroke.style.blade,

@@ -1,4 +1,3 @@
-import ./design { Style }
 import ./geometry { distance }
 import ./samples { across, line }
 
