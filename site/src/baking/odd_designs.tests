@@ -94,6 +94,14 @@ test "the liveliest dough stays on the board, with one deep cut near its edge" {
   })
 }
 
+// Loose scraps of crust are the slowest to come to rest.
+test "a loaf with 240 of the deepest cuts bakes soundly" {
+  set_time_limit(300s)
+  style = Style { blade: Blade { depth: 15 }, copies: 8 }
+  strokes = List.filled_by(30, i => line((-65, 2 * i), (65, 2 * i + 5), style: style))
+  expect_sound_bake(Design { shape: each(Shape.round, Shape.oval), proofing: :young, strokes })
+}
+
 test "a saved stroke that goes nowhere bakes soundly" {
   motif = each(Motif.line, Motif.leaf, Motif.wheat)
   expect_sound_bake(Design {
