@@ -1,7 +1,7 @@
 import ../scoring/cuts { cuts_of }
 import ../scoring/design { Design, Style }
 import ../scoring/geometry { Point, point }
-import ../scoring/samples { across, line }
+import ../scoring/samples { across, line, through }
 import ./mesh { Mesh }
 import ./opening { Opening, Section }
 import ./oven { Stage }
@@ -53,6 +53,12 @@ test "each stroke gets its widest cut and its share of the area, and so do the t
     "Burst, Torn crust: 17.5 0.0 35%",
   ]
   expect strain_percent(invented_bake(), 40.0) == 87
+}
+
+test "a line that's dragged there and back has no more of the rise than its twin" {
+  there_and_back = through([(-60, -30), (60, -30), (-60, -30)])
+  bake = oven.bake(Design { proofing: :tired, strokes: [there_and_back, across(30)] })
+  expect blooms(bake, 40.0).all(bloom => 45.0 < bloom.share < 55.0)
 }
 
 test "nothing has a share before the loaf has risen" {
