@@ -27,8 +27,17 @@ fn expect_first_tear_at_burst(bake: Bake) {
   expect distance_to_path(tear.sections.map(section => section.at), burst.at) < 5.0
 }
 
+// The tension falls by half for 8,000 mm² of openings, so it tells how much has really opened.
+fn expect_each_gash_measured_once(bake: Bake) {
+  baked = Loaf.at(bake, 40.0)
+  opened = 8000.0 * (0.88 * bake.design.proofing.rise - baked.tension)
+  measured = math.sum_of(baked.gashes, gash => gash.area())
+  expect 0.8 * opened - 1.0 <= measured <= 1.25 * opened + 1.0
+}
+
 fn expect_sound_bake(design: Design) {
   bake = oven.bake(design)
+  expect_each_gash_measured_once(bake)
   expect_open_only_where_cut(bake)
   expect_first_tear_at_burst(bake)
   for half_minutes in 0..=40 {
@@ -70,6 +79,15 @@ test "scribbles bake soundly" {
   }
 
   expect_sound_bake(design)
+}
+
+test "a hand that goes round and round, or back and forth, bakes soundly" {
+  set_time_limit(300s)
+  var dice = random.new(u64(each(0..6)))
+  corners =
+    List.filled_by(2 + dice.below(3), _ => point(dice.float() - 0.5, dice.float() - 0.5) * 120.0)
+  track = List.filled_by(2 * corners.size + 1, i => corners[i % corners.size])
+  expect_sound_bake(Design { proofing: :tired, strokes: traced(:round, track, Style {}) })
 }
 
 test "a deep ring, which frees an island of crust, bakes soundly" {
