@@ -109,6 +109,8 @@ fn slack_for(depth: F64, distance_from_end: F64) -> F64 {
   0.22 * (0.55 * distance_from_end + 0.8).clamp(0.0, depth).powi(3)
 }
 
+pub fn Link.belongs_to(self, seam: Int) -> Bool { self is :open(owner, _) and owner == seam }
+
 fn Link.slack(self) -> F64 {
   if self is :open(_, slack) { slack } else { 0.0 }
 }
@@ -140,12 +142,15 @@ pub fn Crust.gap(self, spring: Int) -> F64 {
   max(@stretch(spring), 0.0) * spacing * (1.0 - @links[spring].stiffness())
 }
 
+// A spring's part of the area of its seam, in square millimeters for each unit of tension.
+pub fn Crust.area(self, spring: Int) -> F64 { @gap(spring) * spacing / 3.0.sqrt() }
+
 // The dough has only so much rise. Whatever the openings take is no longer there to stretch the
 // crust, so each seam eases every other one, however far away.
 pub fn Crust.tension(self, rise: F64) -> F64 {
   var opened = 0.0
   for spring, link in @links {
-    if link is :open(_, _) { opened += @gap(spring) * spacing / 3.0.sqrt() }
+    if link is :open(_, _) { opened += @area(spring) }
   }
 
   rise * usual_stretch / (1.0 + opened / halving_area)

@@ -1,7 +1,7 @@
 // The loaf as it looks at one moment of a bake.
 import math { tau }
 import ../scoring/design { Blade, Shape }
-import ../scoring/geometry { Point, distance, point }
+import ../scoring/geometry { Point, point }
 import ./opening { Opening }
 import ./oven { Bake, Stage, bake_minutes, rise_at }
 
@@ -14,7 +14,7 @@ const spread = 0.15
 pub data Rib { at: Point, width: F64 }
 
 // An open seam. `lean` is how far the blade undercut its left lip, or its right if it's negative.
-pub data Gash { ribs: List<Rib>, depth: F64, lean: F64, is_torn: Bool }
+pub data Gash { ribs: List<Rib>, area: F64, depth: F64, lean: F64, is_torn: Bool }
 
 // `outline` has the distance to the loaf's edge at even angles. `baked` runs from 0 to 1.
 pub data Loaf { outline: List<F64>, gashes: List<Gash> = [], baked: F64 = 0.0, tension: F64 = 0.0 }
@@ -57,9 +57,11 @@ pub fn moved(at: Point, shift: Point, tension: F64) -> Point {
 fn gash(opening: Opening, tension: F64, cut_by: Blade?) -> Gash {
   ribs =
     opening.sections.map(it => Rib { at: moved(it.at, it.shift, tension), width: it.gap * tension })
-  blade = cut_by else return Gash { ribs, depth: 10.0, lean: 0.0, is_torn: true }
+  area = opening.area * tension
+  blade = cut_by else return Gash { ribs, area, depth: 10.0, lean: 0.0, is_torn: true }
   Gash {
     ribs,
+    area,
     depth: F64(blade.depth),
     lean: F64(blade.angle).to_radians().cos() * blade.flap.sign,
     is_torn: false,
@@ -67,15 +69,6 @@ fn gash(opening: Opening, tension: F64, cut_by: Blade?) -> Gash {
 }
 
 pub fn Gash.widest(self) -> F64 { @ribs.map(rib => rib.width).max() else 0.0 }
-
-pub fn Gash.area(self) -> F64 {
-  var total = 0.0
-  for i in 1..@ribs.size {
-    total += distance(@ribs[i - 1].at, @ribs[i].at) * (@ribs[i - 1].width + @ribs[i].width) / 2.0
-  }
-
-  total
-}
 
 // A flap peels up as the gash under it opens, but no higher than it was undercut.
 pub fn Gash.ear_height(self, width: F64) -> F64 {

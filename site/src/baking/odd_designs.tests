@@ -31,7 +31,7 @@ fn expect_first_tear_at_burst(bake: Bake) {
 fn expect_each_gash_measured_once(bake: Bake) {
   baked = Loaf.at(bake, 40.0)
   opened = 8000.0 * (0.88 * bake.design.proofing.rise - baked.tension)
-  measured = math.sum_of(baked.gashes, gash => gash.area())
+  measured = math.sum_of(baked.gashes, gash => gash.area)
   expect 0.8 * opened - 1.0 <= measured <= 1.25 * opened + 1.0
 }
 

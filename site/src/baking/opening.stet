@@ -6,7 +6,9 @@ import ./crust { Crust }
 // both for each unit of tension.
 pub data Section { at: Point, shift: Point, gap: F64 }
 
-pub data Opening { sections: List<Section> }
+// `area` is in square millimeters, for each unit of tension. The sections don't add up to it, since
+// a seam that runs over itself has two in the same place.
+pub data Opening { sections: List<Section>, area: F64 }
 
 pub fn Opening.of(crust: Crust, seam: Int, path: [Point], springs: [Int]) -> Opening {
   points = resampled(path, 1.5)
@@ -14,7 +16,12 @@ pub fn Opening.of(crust: Crust, seam: Int, path: [Point], springs: [Int]) -> Ope
     section_at(crust, seam, springs, points[i], left_of(heading_at(points, i)))
   })
 
-  Opening { sections }
+  var area = 0.0
+  for spring in Set.of(springs) {
+    if crust.links[spring].belongs_to(seam) { area += crust.area(spring) }
+  }
+
+  Opening { sections, area }
 }
 
 // Averages the springs near a place, so that the mesh's own pattern doesn't show.
@@ -31,9 +38,7 @@ fn section_at(crust: Crust, seam: Int, springs: [Int], at: Point, left: Point) -
     // counts as shut here, since its gap is measured there.
     squareness = spring.heading.dot(left).abs()
     gap_weight += squareness * squareness * weight
-    if crust.links[index] is :open(owner, _) and owner == seam {
-      gap += crust.gap(index) * squareness * weight
-    }
+    if crust.links[index].belongs_to(seam) { gap += crust.gap(index) * squareness * weight }
   }
 
   Section { at, shift: shift / shift_weight, gap: gap / gap_weight }

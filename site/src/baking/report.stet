@@ -25,13 +25,13 @@ pub Bloom is fields.Fields
 
 pub fn blooms(bake: Bake, minute: F64) -> List<Bloom> {
   gashes = gashes_at(bake, minute)
-  total_area = math.sum_of(gashes, gash => gash.area())
+  total_area = math.sum_of(gashes, gash => gash.area)
   var found = unmeasured_blooms(bake, gashes.size)
   for edit bloom in found {
     for gash in gashes[bloom.first_seam..bloom.first_seam + bloom.seam_count] {
       bloom.width = max(bloom.width, gash.widest())
       bloom.ear = max(bloom.ear, gash.ear_height(gash.widest()))
-      if total_area > 0.0 { bloom.share += 100.0 * gash.area() / total_area }
+      if total_area > 0.0 { bloom.share += 100.0 * gash.area / total_area }
     }
   }
 

@@ -10,6 +10,7 @@ import ./oven { Stage }
 fn slot(length: F64, gap: F64) -> Opening {
   Opening {
     sections: [0.0, length].map(x => Section { at: point(x, 0.0), shift: Point.zero(), gap }),
+    area: length * gap,
   }
 }
 
