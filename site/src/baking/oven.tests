@@ -1,6 +1,7 @@
-import ../scoring/design { Proof }
+import ../scoring/design { Proof, Stroke }
 import ../scoring/geometry { distance, distance_to_path, point }
 import ../scoring/samples { across, line }
+import ../scoring/tracing { trail_of }
 import ./crust { strain_limit }
 
 fn burst_of(baked: Bake) -> Burst { baked.burst else panic("it didn't burst") }
@@ -18,6 +19,14 @@ test "a well scored loaf doesn't burst" {
   baked = bake(Design { strokes: [across(-20), across(20)] })
   expect baked.burst is none
   expect baked.stages.map(stage => stage.openings.size) == [2]
+}
+
+test "going back over a line without lifting the blade doesn't make the loaf burst" {
+  set_time_limit(120s)
+  expect bake(Design { strokes: [across(0)] }).burst is none
+  track = [point(-60.0, 0.0), point(60.0, 0.0), point(-60.0, each(0.0, 2.0))]
+  trail = trail_of(:round, track) else panic("it's a cut")
+  expect bake(Design { strokes: [Stroke { trail }] }).burst is none
 }
 
 test "a burst starts at the worst spot, as soon as that passes the limit" {

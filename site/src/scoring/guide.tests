@@ -1,6 +1,6 @@
 import ./design { Blade, Shape, Side, Spot, Stroke }
 import ./geometry { point }
-import ./samples { across, line }
+import ./samples { across, line, through }
 
 expect place(point(1.0, -1.0)) == "the center"
 expect place(point(0.0, -50.0)) == "12:00 (5.0 cm out)"
@@ -31,6 +31,13 @@ fn grip_toward(to: (Int, Int), flap: Side) -> Text {
 expect grip_toward((0, -50), :left).ends_with("tip to your left")
 expect grip_toward((0, 50), :left).ends_with("tip to your right")
 expect grip_toward((50, 0), :right).ends_with("tip toward you")
+
+test "the tip points across a line that's dragged there and back, and not along it" {
+  tilted = Style { blade: Blade { angle: 30 } }
+  expect first_step(through([(-60, 0), (60, 0), (60, 2), (-59, 2)], style: tilted))
+    .grip()
+    .ends_with("tip away from you")
+}
 
 test "a stroke's repeats are numbered before the next stroke" {
   wheat = line((0, 40), (0, -40), style: Style { motif: :wheat, pairs: 3 })
