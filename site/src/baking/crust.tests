@@ -1,7 +1,8 @@
 import math
+import random
 import ../scoring/cuts { cuts_of }
 import ../scoring/design { Design, Stroke, Style }
-import ../scoring/samples { across, line }
+import ../scoring/samples { across, line, through }
 import ./opening { Opening }
 
 // How wide each cut is along its length after a usual rise, if the crust holds.
@@ -107,6 +108,20 @@ test "a gash that's retraced by hand isn't measured twice" {
   (first, second) = (line((-x, -y), (x, y)), line((x + miss, y - miss), (other_miss - x, -y)))
   expect 0.95 < total_opening([first, second]) / total_opening([first]) < 1.2
   expect (widths([first, second]).max() else 0.0) > 0.75 * widths([first])[0]
+}
+
+test "a drag that doubles back cuts the crust as its passes would, one by one" {
+  set_time_limit(120s)
+  var dice = random.new(u64(each(0..12)))
+  (run, climb) = (dice.below(7) - 3, 1 + dice.below(3))
+  places = List.filled_by(3 + dice.below(3), i => {
+    out = (8 + dice.below(12)) * (if i % 2 == 0 { 1 } else { -1 })
+    (run * out + dice.below(3), climb * out)
+  })
+
+  style = Style { blade: Blade { depth: 1 + dice.below(15) } }
+  passes = List.filled_by(places.size - 1, i => line(places[i], places[i + 1], style: style))
+  expect worst_strain([through(places, style: style)]) == worst_strain(passes)
 }
 
 test "a long deep cut brings the strain under the limit, and a scratch doesn't" {
