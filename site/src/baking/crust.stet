@@ -2,7 +2,7 @@
 import math { pi }
 import ../scoring/cuts { Cut }
 import ../scoring/design { Blade, Shape }
-import ../scoring/geometry { Point, length }
+import ../scoring/geometry { Point, length, swings }
 import ./balance
 import ./mesh { Mesh, spacing }
 import ./tear { Tear }
@@ -65,7 +65,7 @@ pub fn Crust.scored(shape: Shape, cuts: [Cut]) -> Crust {
 // unless the second is deeper there on the whole.
 fn Crust.score(edit self, cut: Cut) {
   seam = @cut_springs.size
-  nicks = nicks_of(@mesh, cut)
+  nicks = swings(cut.path).flat_map(swing => nicks_of(@mesh, cut.blade, swing))
   var lead_over = Map<Int, F64>()
   for nick in nicks {
     if @links[nick.spring] is :open(owner, slack) {
@@ -89,12 +89,12 @@ fn Crust.score(edit self, cut: Cut) {
 // What one cut does to a spring that it crosses.
 data Nick { spring: Int, slack: F64 }
 
-fn nicks_of(mesh: Mesh, cut: Cut) -> List<Nick> {
-  cut_length = length(cut.path)
-  mesh.crossings(cut.path).map(crossing => {
-    // The hand swings through an arc, so a cut has its full depth only in the middle.
-    depth = depth_reached(cut.blade) * (pi * crossing.along / cut_length).sin().abs().pow(0.6)
-    from_end = min(crossing.along, cut_length - crossing.along)
+fn nicks_of(mesh: Mesh, blade: Blade, swing: [Point]) -> List<Nick> {
+  span = length(swing)
+  mesh.crossings(swing).map(crossing => {
+    // The hand moves through an arc, so a swing has its full depth only in the middle.
+    depth = depth_reached(blade) * (pi * crossing.along / span).sin().abs().pow(0.6)
+    from_end = min(crossing.along, span - crossing.along)
     Nick { spring: crossing.spring, slack: slack_for(depth, from_end) }
   })
 }

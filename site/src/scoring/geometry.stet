@@ -71,6 +71,39 @@ pub fn smoothed(take path: List<Point>, passes: Int) -> List<Point> {
   path
 }
 
+// Splits a path wherever it doubles back. The hand stops there, as it does at either end.
+pub fn swings(path: [Point]) -> List<List<Point>> {
+  var found = List<List<Point>>(), start = 0
+  for i in 1..path.size - 1 {
+    if doubles_back_at(path, i) {
+      found.push(path[start..i + 1].list())
+      start = i
+    }
+  }
+
+  found + [path[start..].list()]
+}
+
+// Whether the way in and the way out are still within 3 mm of each other, 5 mm from this point.
+fn doubles_back_at(path: [Point], index: Int) -> Bool {
+  behind = walked(path, index, -1, 5.0) else return false
+  ahead = walked(path, index, 1, 5.0) else return false
+  distance(behind, ahead) < 3.0
+}
+
+// `step` is 1 to walk forward from a point, and -1 to walk back. Returns none if the path runs out.
+fn walked(path: [Point], from: Int, step: Int, millimeters: F64) -> Point? {
+  var index = from, remaining = millimeters
+  while path.get(index + step) is some(next) {
+    stride = distance(path[index], next)
+    if remaining < stride { return path[index].mix(next, remaining / stride) }
+    remaining -= stride
+    index += step
+  }
+
+  none
+}
+
 // How far along a segment its nearest point to the target is, from 0 to 1.
 pub fn nearest_fraction(from: Point, to: Point, target: Point) -> F64 {
   span = to - from

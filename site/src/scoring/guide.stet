@@ -2,7 +2,7 @@
 import math { tau }
 import ./cuts { Cut, cuts_of }
 import ./design { Design, Shape, Style }
-import ./geometry { Point, distance, heading_along, left_of, length }
+import ./geometry { Point, distance, heading_along, left_of, length, swings }
 
 pub data Step { key number: Int, cut: Cut }
 
@@ -48,7 +48,8 @@ pub fn Step.route(self) -> Text {
 pub fn Step.grip(self) -> Text {
   blade = @cut.blade
   if blade.is_upright() { return "{blade.depth} mm deep, blade upright" }
-  under_flap = left_of(heading_along(@cut.path, 0.5)) * blade.flap.sign
+  longest = swings(@cut.path).max_by(swing => length(swing)) else panic("a path has a swing")
+  under_flap = left_of(heading_along(longest, 0.5)) * blade.flap.sign
   "{blade.depth} mm deep, blade at {blade.angle}°, tip {direction(under_flap)}"
 }
 

@@ -3,7 +3,8 @@ import browser
 import math { pi, tau }
 import ../painting/frame { board_height, board_width }
 import ../scoring/cuts { Cut }
-import ../scoring/geometry { Point, heading_at, left_of, resampled }
+import ../scoring/design { Blade }
+import ../scoring/geometry { Point, heading_at, left_of, resampled, swings }
 
 type Pen = CanvasRenderingContext2D
 
@@ -14,9 +15,12 @@ fn follow(pen: Pen, path: [Point]) {
 
 // A cut in raw dough, which sags further open the deeper it is.
 pub fn draw_slit(pen: Pen, cut: Cut) {
-  path = resampled(cut.path, 1.0)
-  half_width = 0.25 + 0.09 * F64(cut.blade.depth)
-  undercut = F64(cut.blade.depth) * F64(cut.blade.angle).to_radians().cos() * cut.blade.flap.sign
+  for swing in swings(cut.path) { draw_swing(pen, cut.blade, resampled(swing, 1.0)) }
+}
+
+fn draw_swing(pen: Pen, blade: Blade, path: [Point]) {
+  half_width = 0.25 + 0.09 * F64(blade.depth)
+  undercut = F64(blade.depth) * F64(blade.angle).to_radians().cos() * blade.flap.sign
   fill_sliver(pen, path, 0.0, 0.8 * undercut, "rgb(150 105 55 / 0.2)")
   fill_sliver(pen, path.map(at => at + 0.35), -half_width, half_width, "rgb(255 252 245 / 0.8)")
   fill_sliver(pen, path, -half_width, half_width, "#6d5034")
