@@ -4,7 +4,7 @@ import random
 import ../painting/frame { Frame, board_height, board_width }
 import ../painting/painter
 import ../scoring/design { Blade, Design, Motif, Shape, Stroke, Style }
-import ../scoring/geometry { Point, distance_to_path, point }
+import ../scoring/geometry { Point, distance_to_path, point, turned }
 import ../scoring/samples { line }
 import ../scoring/tracing { trail_of }
 import ./crust { Crust }
@@ -118,6 +118,17 @@ test "a loaf with 240 of the deepest cuts bakes soundly" {
   style = Style { blade: Blade { depth: 15 }, copies: 8 }
   strokes = List.filled_by(30, i => line((-65, 2 * i), (65, 2 * i + 5), style: style))
   expect_sound_bake(Design { shape: each(Shape.round, Shape.oval), proofing: :young, strokes })
+}
+
+// With no time limit of its own, this fails if it takes too many steps.
+test "twenty meters of scribble don't keep the baker waiting" {
+  track = List.filled_by(2000, i => {
+    turns = F64(i) / 20.0
+    turned(point(32.0, 0.0), math.tau * turns) + turned(point(0.5 * turns, 0.0), turns)
+  })
+
+  strokes = traced(:round, track, Style { blade: Blade { depth: 1 }, copies: 2 })
+  expect oven.bake(Design { proofing: :young, strokes }).burst is not none
 }
 
 test "a saved stroke that goes nowhere bakes soundly" {

@@ -1,6 +1,6 @@
 import ../baking/oven
 import ../scoring/design { Design }
-import ../scoring/samples { across }
+import ../scoring/samples { across, through }
 
 const small = Frame { columns: 324, rows: 270 }
 
@@ -29,4 +29,12 @@ test "a bloom is painted as wide as it's measured, with a dark ridge on the side
   expect not is_brown(pixel_at(picture, 0, half + 4))
     and not is_brown(pixel_at(picture, 0, -half - 9))
   expect pixel_at(picture, 0, -half - 2)[0] < pixel_at(picture, 0, half - 6)[0]
+}
+
+test "a drag that comes back 2 mm off is painted as wide as the crust has parted" {
+  hairpin = through([(-60, 0), (60, 0), (60, 2), (-60, 2)])
+  picture = paint_loaf(Loaf.at(oven.bake(Design { strokes: [hairpin] }), 40.0), small)
+
+  // The two passes open by 20 mm each, side by side.
+  for y in [-16, 18] { expect is_brown(pixel_at(picture, 0, y)) }
 }
