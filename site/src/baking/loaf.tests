@@ -1,5 +1,6 @@
+import random
 import ../scoring/design { Design, Stroke }
-import ../scoring/samples { across }
+import ../scoring/samples { across, line, through }
 import ./oven
 
 test "raw dough is the size of its shape" {
@@ -28,4 +29,31 @@ test "a lower blade raises a higher ear, and an upright one raises none" {
   })
 
   expect heights[0] < 0.001 and 3.0 < heights[1] < heights[2] < 10.0
+}
+
+// How far the lips of some level cuts reach, away from the baker and toward them.
+fn outer_lips(strokes: [Stroke]) -> (F64, F64) {
+  var far = 0.0, near = 0.0
+  for gash in gashes_at(oven.bake(Design { proofing: :tired, strokes }), 40.0) {
+    for rib in gash.ribs {
+      (far, near) = (min(far, rib.at.y - rib.width / 2.0), max(near, rib.at.y + rib.width / 2.0))
+    }
+  }
+
+  (far, near)
+}
+
+test "a drag that passes near itself gapes as wide as its passes would, one by one" {
+  set_time_limit(120s)
+  var dice = random.new(u64(each(0..6)))
+  var places = List<(Int, Int)>(), passes = List<Stroke>()
+  var x = 50 + dice.below(30), y = 0
+  for _ in 0..2 + dice.below(3) {
+    places += [(x, y), (-x, y)].list()
+    passes.push(line((x, y), (-x, y)))
+    (x, y) = (-x, y + dice.below(3))
+  }
+
+  (together, apart) = (outer_lips([through(places)]), outer_lips(passes))
+  expect together.0.is_near(apart.0, 1.0) and together.1.is_near(apart.1, 1.0)
 }
