@@ -4,7 +4,7 @@ import ../scoring/cuts { Cut }
 import ../scoring/design { Blade, Shape }
 import ../scoring/geometry { Point, length, swings }
 import ./balance
-import ./mesh { Mesh, spacing }
+import ./mesh { Crossing, Mesh, spacing }
 import ./tear { Tear }
 
 // Strain is counted in whole numbers, on a scale where the crust can bear this much.
@@ -38,7 +38,7 @@ pub type Crust {
   pub readonly mesh: Mesh,
   pub readonly links: List<Link>,
   pub readonly shifts: List<Point>,
-  pub readonly cut_springs: List<List<Int>> = [],
+  pub readonly cut_crossings: List<List<Crossing>> = [],  // Each cut's, from its start to its end.
   pub readonly tears: List<Tear> = [],
   pub readonly is_at_rest: Bool = false,
 }
@@ -64,8 +64,8 @@ pub fn Crust.scored(shape: Shape, cuts: [Cut]) -> Crust {
 // has all the springs that they share, or their one gash would be measured twice. That's the first,
 // unless the second is deeper there on the whole.
 fn Crust.score(edit self, cut: Cut) {
-  seam = @cut_springs.size
-  nicks = swings(cut.path).flat_map(swing => nicks_of(@mesh, cut.blade, swing))
+  seam = @cut_crossings.size
+  nicks = nicks_of(@mesh, cut)
   var lead_over = Map<Int, F64>()
   for nick in nicks {
     if @links[nick.spring] is :open(owner, slack) {
@@ -83,20 +83,27 @@ fn Crust.score(edit self, cut: Cut) {
     }
   }
 
-  @cut_springs.push(nicks.map(nick => nick.spring))
+  @cut_crossings.push(nicks.map(nick => Crossing { spring: nick.spring, along: nick.along }))
 }
 
 // What one cut does to a spring that it crosses.
-data Nick { spring: Int, slack: F64 }
+data Nick { spring: Int, along: F64, slack: F64 }
 
-fn nicks_of(mesh: Mesh, blade: Blade, swing: [Point]) -> List<Nick> {
-  span = length(swing)
-  mesh.crossings(swing).map(crossing => {
-    // The hand moves through an arc, so a swing has its full depth only in the middle.
-    depth = depth_reached(blade) * (pi * crossing.along / span).sin().abs().pow(0.6)
-    from_end = min(crossing.along, span - crossing.along)
-    Nick { spring: crossing.spring, slack: slack_for(depth, from_end) }
-  })
+fn nicks_of(mesh: Mesh, cut: Cut) -> List<Nick> {
+  var nicks = List<Nick>(), traveled = 0.0
+  for swing in swings(cut.path) {
+    span = length(swing)
+    for crossing in mesh.crossings(swing) {
+      // The hand moves through an arc, so a swing has its full depth only in the middle.
+      depth = depth_reached(cut.blade) * (pi * crossing.along / span).sin().abs().pow(0.6)
+      slack = slack_for(depth, min(crossing.along, span - crossing.along))
+      nicks.push(Nick { spring: crossing.spring, along: traveled + crossing.along, slack })
+    }
+
+    traveled += span
+  }
+
+  nicks.sorted_by(nick => nick.along)
 }
 
 // A tilted blade spends some of its depth going sideways.
@@ -212,7 +219,7 @@ fn Crust.tear(edit self, spring: Int) {
   index = @tears.find_where(tear => tear.reaches(at)) else @tears.size
   if index == @tears.size { @tears.push(Tear.across(at, @mesh.springs[spring].heading)) }
   @tears[index].add(spring, at)
-  @links[spring] = :open(@cut_springs.size + index, 0.0)
+  @links[spring] = :open(@cut_crossings.size + index, 0.0)
 
   // A tear deepens behind its tips as they run on.
   for torn in @tears[index].springs {

@@ -10,7 +10,7 @@ fn profiles(strokes: [Stroke], shape: Shape = :round) -> List<List<F64>> {
   cuts = cuts_of(Design { shape, strokes })
   crust = Crust.scored(shape, cuts)
   List.filled_by(cuts.size, i => {
-    sections = Opening.of(crust, i, cuts[i].path, crust.cut_springs[i]).sections
+    sections = Opening.of_cut(crust, i, cuts[i].path).sections
     tension = crust.tension(1.0)
     sections.map(section => section.gap * tension)
   })

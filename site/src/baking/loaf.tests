@@ -54,6 +54,7 @@ test "a drag that passes near itself gapes as wide as its passes would, one by o
     (x, y) = (-x, y + dice.below(3))
   }
 
+  // Passes that are 1 mm apart may cut the same springs, and that gash may be drawn along either.
   (together, apart) = (outer_lips([through(places)]), outer_lips(passes))
-  expect together.0.is_near(apart.0, 1.0) and together.1.is_near(apart.1, 1.0)
+  expect together.0.is_near(apart.0, 1.1) and together.1.is_near(apart.1, 1.1)
 }

@@ -1,6 +1,10 @@
 // Measures how a seam has opened, from the springs that run across it.
-import ../scoring/geometry { Point, heading_at, left_of, resampled }
+import ../scoring/geometry { Point, heading_at, left_of, length, resampled }
 import ./crust { Crust }
+import ./tear { Tear }
+
+// A spring that's further from a section than this many millimeters would have next to no weight.
+const section_reach = 10.0
 
 // One place on a seam. `shift` is how far it has slid, and `gap` how far its two lips have parted,
 // both for each unit of tension.
@@ -10,18 +14,45 @@ pub data Section { at: Point, shift: Point, gap: F64 }
 // a seam that runs over itself has two in the same place.
 pub data Opening { sections: List<Section>, area: F64 }
 
-pub fn Opening.of(crust: Crust, seam: Int, path: [Point], springs: [Int]) -> Opening {
-  points = resampled(path, 1.5)
-  sections = List.filled_by(points.size, i => {
-    section_at(crust, seam, springs, points[i], left_of(heading_at(points, i)))
+// A cut may come back past a place, with a gash of its own there. So each section is measured just
+// from the springs that the blade crossed on its way by.
+pub fn Opening.of_cut(crust: Crust, seam: Int, path: [Point]) -> Opening {
+  crossings = crust.cut_crossings[seam]
+  sections = sections_along(crust, seam, path, along => {
+    first = crossings.partition_point(crossing => crossing.along < along - section_reach)
+    end = crossings.partition_point(crossing => crossing.along < along + section_reach)
+    crossings[first..end].map(crossing => crossing.spring)
   })
 
+  Opening { sections, area: area_of(crust, seam, crossings.map(crossing => crossing.spring)) }
+}
+
+pub fn Opening.of_tear(crust: Crust, seam: Int, tear: Tear) -> Opening {
+  sections = sections_along(crust, seam, tear.path(), _ => tear.springs)
+  Opening { sections, area: area_of(crust, seam, tear.springs) }
+}
+
+fn area_of(crust: Crust, seam: Int, springs: [Int]) -> F64 {
   var area = 0.0
   for spring in Set.of(springs) {
     if crust.links[spring].belongs_to(seam) { area += crust.area(spring) }
   }
 
-  Opening { sections, area }
+  area
+}
+
+// `springs_at` gives the springs to measure from, at so many millimeters along the path.
+fn sections_along(
+  crust: Crust,
+  seam: Int,
+  path: [Point],
+  springs_at: fn(F64) -> List<Int>,
+) -> List<Section> {
+  points = resampled(path, 1.5)
+  stride = length(path) / F64(points.size - 1)
+  List.filled_by(points.size, i => {
+    section_at(crust, seam, springs_at(F64(i) * stride), points[i], left_of(heading_at(points, i)))
+  })
 }
 
 // Averages the springs near a place, so that the mesh's own pattern doesn't show.

@@ -135,13 +135,9 @@ fn stage_of(crust: Crust, cuts: [Cut], minute: F64) -> Stage {
     and result.openings.size == cuts.size + crust.tears.size
 
   var openings = List<Opening>()
-  for seam, cut in cuts {
-    openings.push(Opening.of(crust, seam, cut.path, crust.cut_springs[seam]))
-  }
+  for seam, cut in cuts { openings.push(Opening.of_cut(crust, seam, cut.path)) }
 
-  for tear in crust.tears {
-    openings.push(Opening.of(crust, openings.size, tear.path(), tear.springs))
-  }
+  for tear in crust.tears { openings.push(Opening.of_tear(crust, openings.size, tear)) }
 
   Stage {
     from_minute: minute,
