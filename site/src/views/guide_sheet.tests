@@ -1,4 +1,4 @@
-import test_tabs { css }
+import test_tabs { css, open_tab }
 import ../driver { cut, open_fresh_dough }
 
 with test_tabs
@@ -24,4 +24,20 @@ test "the guide lists and draws each cut once, in the order that it was made" {
   expect tab.is_visible(css("#board"))
   tab.set_printing(true)
   expect tab.is_visible(css("#guide ol")) and not tab.is_visible(css("#board"))
+}
+
+test "no number in a classic's diagram hides another" {
+  set_time_limit(120s)
+  tab = open_tab("/")
+  for pattern in ["Window", "Harvest", "Cross", "Laurel", "Swirl", "Bâtard"] {
+    tab.click(pattern)
+    circles = tab.bounding_boxes(css("#guide .label circle"))
+    expect circles.size == tab.count(css("#guide li"))
+    for i, circle in circles {
+      // A box takes in the circle's outline, which may touch another's.
+      for other in circles[..i] {
+        expect (circle.x - other.x).hypot(circle.y - other.y) > 0.95 * circle.width
+      }
+    }
+  }
 }
