@@ -7,6 +7,11 @@ import ./geometry { Point, distance, point_along }
 pub fn label_spots(cuts: [Cut], radius: F64) -> List<Point> {
   claim result.size == cuts.size
 
+  // No number hides another.
+  claim every later in 0..result.size {
+    every earlier in 0..later { distance(result[earlier], result[later]) >= 2.0 * radius }
+  }
+
   var spots = List<Point>()
   for cut in cuts {
     choices = [0.0, 0.15, 0.3, 0.45, 0.6, 0.75].map(fraction => point_along(cut.path, fraction))
