@@ -30,6 +30,7 @@ figcaption { margin-top: 0.75rem; text-align: center }
 
 ellipse { fill: #fffdf8; stroke: #b9a488; stroke-width: 0.6 }
 polyline { fill: none; stroke: var(--crust); stroke-linejoin: round; marker-end: url(#arrow) }
+line { stroke: var(--ink); stroke-width: 0.3; stroke-dasharray: 0.5 0.4 }
 marker { fill: var(--crust) }
 text { text-anchor: middle; dominant-baseline: central }
 .axes { stroke: #d9cbb5; stroke-width: 0.35; stroke-dasharray: 2 2 }

@@ -2,7 +2,7 @@
 import icons { Icon }
 import ../scoring/design { Shape }
 import ../scoring/guide { Step }
-import ../scoring/labels { label_spots }
+import ../scoring/labels { labels_of }
 import ../state/bench
 import ./svg { svg_points }
 
@@ -24,7 +24,7 @@ pub view GuideSheet() {
     <figure>
       <Diagram shape={bench.design.shape} steps={@steps}/>
       <figcaption>
-        "Flour the loaf and read it as a clock, with 12 on the far side. Distances are from its center, seen from above. Cut the way that each arrow points. A dark number is a line that you drew, and the light ones after it are its repeats."
+        "Flour the loaf and read it as a clock, with 12 on the far side. Distances are from its center, seen from above. Cut the way that each arrow points. A dark number is a line that you drew, and the light ones after it are its repeats. A dotted line joins a crowded number to its cut."
       </figcaption>
     </figure>
     if @steps.is_empty() {
@@ -50,7 +50,7 @@ view Instruction(step: Step) {
 // The diagram counts in millimeters. Deeper cuts have thicker lines.
 view Diagram(shape: Shape, steps: [Step]) {
   live radius = if steps.size > 12 { 2.9 } else { 4.5 }
-  live spots = label_spots(steps.map(step => step.cut), @radius)
+  live labels = labels_of(shape, steps.map(step => step.cut), @radius)
 
   (right, bottom) = (shape.half_width + 12.0, shape.half_height + 12.0)
 
@@ -89,11 +89,16 @@ view Diagram(shape: Shape, steps: [Step]) {
         stroke-width={0.35 + 0.07 * F64(step.cut.blade.depth)}
       />
     }
+    for i, label in @labels key i {
+      if label.at != label.on_cut {
+        <line x1={label.on_cut.x} y1={label.on_cut.y} x2={label.at.x} y2={label.at.y}/>
+      }
+    }
     for i, step in steps {
       <g
         class="label"
         class.drawn={step.cut.is_drawn}
-        transform="translate({svg_points([@spots[i]])})"
+        transform="translate({svg_points([@labels[i].at])})"
       >
         <circle r={@radius}/>
         <text font-size={@radius * (if step.number < 100 { 1.3 } else { 1.0 })}>

@@ -33,6 +33,7 @@ test "no number in a classic's diagram hides another" {
     tab.click(pattern)
     circles = tab.bounding_boxes(css("#guide .label circle"))
     expect circles.size == tab.count(css("#guide li"))
+    if pattern == "Window" { expect tab.count(css("#guide line")) >= 4 }
     for i, circle in circles {
       // A box takes in the circle's outline, which may touch another's.
       for other in circles[..i] {
