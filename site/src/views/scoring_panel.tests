@@ -52,6 +52,20 @@ test "removing a cut renumbers the rest, and doing it twice removes no other" {
   expect tab.texts(css("#style-title")) == ["Your next cut"]
 }
 
+test "a second pass that lies along the first can be tapped and removed" {
+  set_time_limit(120s)
+  tab = open_fresh_dough()
+  cut(tab, (-60, 0), (60, 0))
+  cut(tab, (-40, 0), (40, 0))
+  for title in ["Cut 1", "Cut 2", "Cut 1", "Cut 2"] {
+    tap(tab, (0, 0))
+    expect tab.texts(css("#style-title")) == [title]
+  }
+
+  tab.click("Remove")
+  expect tab.texts(css("#guide strong")) == ["Line, 12.0 cm"]
+}
+
 test "a cut that would overcrowd the loaf is refused, with the reason" {
   set_time_limit(120s)
   tab = open_fresh_dough()
