@@ -44,3 +44,21 @@ test "no grain, edge or vein leaves the loaf" (shape: Shape, stroke: Stroke) {
     expect cut.path.all(at => shape.reach(at) < 0.921)
   }
 }
+
+// The lines run between the nine points of a small grid, so they often cross or run together.
+type Peg = Int where -1 <= it <= 1
+type Lines = List<((Peg, Peg), (Peg, Peg))> where it.size <= 6
+
+test "every stroke can be lit by tapping on its middle" (lines: Lines) {
+  strokes = lines.map(((from, to)) => line((20 * from.0, 20 * from.1), (20 * to.0, 20 * to.1)))
+  cuts = cuts_of(Design { strokes })
+  for cut in cuts {
+    middle = cut.path[0].mix(cut.path[1], 0.5)
+    var lit: Int? = none
+    for _ in strokes {
+      if lit != cut.stroke { lit = stroke_near(cuts, middle) }
+    }
+
+    expect lit == cut.stroke
+  }
+}
