@@ -64,10 +64,18 @@ pub fn cuts_of(design: Design) -> List<Cut> {
   cuts
 }
 
-// The stroke that a tap here means, if one of its cuts is within a fingertip of it.
-pub fn stroke_near(cuts: [Cut], at: Point) -> Int? {
+// The stroke that a tap here means, if one of its cuts is within a fingertip of it. Where the lit
+// one runs together with others, each tap moves on to the next, or some could never be chosen.
+pub fn stroke_near(cuts: [Cut], at: Point, lit: Int?) -> Int? {
   nearest = try cuts.min_by(cut => distance_to_path(cut.path, at))
-  if distance_to_path(nearest.path, at) < 8.0 { nearest.stroke } else { none }
+  least = distance_to_path(nearest.path, at)
+  if least >= 8.0 { return none }
+  together = cuts.filter(cut => distance_to_path(cut.path, at) < least + 2.0).map(cut => cut.stroke)
+  if lit is some(current) and together.has(current) {
+    together.first_where(stroke => stroke > current) else together[0]
+  } else {
+    nearest.stroke
+  }
 }
 
 fn drawn_path(shape: Shape, stroke: Stroke) -> List<Point> {

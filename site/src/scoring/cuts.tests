@@ -56,7 +56,7 @@ test "every stroke can be lit by tapping on its middle" (lines: Lines) {
     middle = cut.path[0].mix(cut.path[1], 0.5)
     var lit: Int? = none
     for _ in strokes {
-      if lit != cut.stroke { lit = stroke_near(cuts, middle) }
+      if lit != cut.stroke { lit = stroke_near(cuts, middle, lit) }
     }
 
     expect lit == cut.stroke

@@ -47,7 +47,7 @@ pub fn lift(holder: Int) {
   if trail_of(bench.design.shape, held.track) is some(trail) {
     bench.cut_along(trail)
   } else {
-    bench.select(stroke_near(bench.cuts, held.track[0]))
+    bench.select(stroke_near(bench.cuts, held.track[0], bench.selected))
   }
 }
 
