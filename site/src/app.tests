@@ -51,6 +51,16 @@ test "a second finger doesn't jog the blade" {
   expect not is_floury(tab, (0, 0)) and is_floury(tab, (0, -35))
 }
 
+test "a resting palm that the browser rejects doesn't lose the cut" {
+  set_time_limit(120s)
+  tab = open_fresh_dough()
+  start_cut(tab, (-50, 0), (50, 0))
+  finger_down(tab, 1, (80, 80))
+  tab.cancel_touch()
+  tab.pointer_up()
+  expect board_label(tab) == "Floured dough with 1 cut"
+}
+
 test "Undo can't erase what another tab has cut" {
   set_time_limit(120s)
   tab = open_fresh_dough()
