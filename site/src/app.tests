@@ -61,6 +61,29 @@ test "a resting palm that the browser rejects doesn't lose the cut" {
   expect board_label(tab) == "Floured dough with 1 cut"
 }
 
+test "whatever other pointers do, the cut is the one that the blade's holder draws" {
+  set_time_limit(120s)
+  tab = open_fresh_dough()
+  for (is_moved, is_canceled) in [(false, false), (true, false), (false, true), (true, true)] {
+    start_cut(tab, (-50, 0), (0, 0))
+    for finger in 1..=2 {
+      finger_down(tab, finger, (20 * finger, 40))
+      if is_moved { finger_move(tab, finger, (-20 * finger, -40)) }
+    }
+
+    if is_canceled {
+      tab.cancel_touch()
+    } else {
+      for finger in 1..=2 { tab.finger_up(finger: finger) }
+    }
+
+    driver.point_at(tab, (50, 0))
+    tab.pointer_up()
+    expect tab.texts(css("#guide strong")) == ["Line, 10.0 cm"]
+    tab.click("Undo")
+  }
+}
+
 test "Undo can't erase what another tab has cut" {
   set_time_limit(120s)
   tab = open_fresh_dough()
