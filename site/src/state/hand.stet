@@ -53,6 +53,10 @@ pub fn lift(holder: Int) {
 
 pub fn cancel() { @gesture = none }
 
+pub fn drop(holder: Int) {
+  if @gesture?.holder == holder { cancel() }
+}
+
 pub fn nudge(by: Point) {
   at = bench.design.shape.kept_on_top((@aim else Point.zero()) + by)
   @aim = at
@@ -67,7 +71,7 @@ pub fn lower_or_lift() {
 
 pub fn stop_aiming() {
   @aim = none
-  if @gesture?.holder == keyboard { cancel() }
+  drop(keyboard)
 }
 
 // A button that's let go in another window is never reported.

@@ -45,7 +45,7 @@ view Canvas() {
     on.pointerdown={if event.button == 0 { hand.press(event.id, position_of(event)) }}
     on.pointermove={hand.move(event.id, position_of(event), is_ruled: event.shift)}
     on.pointerup={hand.lift(event.id)}
-    on.pointercancel={hand.cancel()}
+    on.pointercancel={hand.drop(event.id)}
     on.keydown={if not baking.is_in_oven { steer(event) }}
     on.blur={hand.stop_aiming()}
   ></canvas>
