@@ -36,6 +36,19 @@ test "a tapped cut can be repeated, and keeps its place in the order" {
   expect tab.texts(css("#guide strong")) == ["Line, 8.0 cm", "Line, 10.0 cm"]
 }
 
+test "tapping the lit cut again doesn't split its changes into two steps for Undo" {
+  set_time_limit(120s)
+  tab = open_fresh_dough()
+  cut(tab, (-50, 0), (50, 0))
+  for (slider, amount) in [("Depth", "4"), ("Angle", "40")] {
+    tap(tab, (0, 0))
+    tab.type(slider, amount)
+  }
+
+  tab.click("Undo")
+  expect tab.texts(css(".grip")) == ["10 mm deep, blade upright"]
+}
+
 test "removing a cut renumbers the rest, and doing it twice removes no other" {
   set_time_limit(120s)
   tab = open_fresh_dough()
