@@ -66,8 +66,13 @@ fn make(move: Move, pick: Int, tab: BrowserTab, other_tab: BrowserTab, edit mode
         tab.click("Remove")
         _ = model.lines.remove(index)
       } else {
-        model.lines[index].depth = model.lines[index].depth % 15 + 1
-        tab.type("Depth", "{model.lines[index].depth}")
+        // It's all one step, as long as the line stays lit.
+        for _ in 0..2 + pick % 2 {
+          model.lines[index].depth = model.lines[index].depth % 15 + 1
+          tab.type("Depth", "{model.lines[index].depth}")
+          tap(tab, (0, model.lines[index].y()))
+        }
+
         tab.click("Done")
       }
     }
