@@ -75,8 +75,8 @@ pub fn set_shape(shape: Shape) { change(it => it.shape = shape) }
 pub fn set_proofing(proofing: Proof) { change(it => it.proofing = proofing) }
 
 pub fn select(stroke: Int?) {
+  if stroke != @selected { @is_step_open = false }
   @selected = stroke
-  @is_step_open = false
 }
 
 // Changes the selected stroke, or else the one that will be drawn next.
