@@ -109,6 +109,19 @@ test "a cut can be made, chosen and removed with the keys alone" {
   expect tab.texts(css("#guide strong")) == ["Line, 10.0 cm"]
 }
 
+test "the keys can make a curve, as the mouse can" {
+  set_time_limit(120s)
+  tab = open_fresh_dough()
+  tab.focus(css("#board"))
+  tab.press("space")
+  for _ in 0..8 { tab.press("right") }
+  for key in ["shift+up", "up", "up", "up", "up", "up", "space"] { tab.press(key) }
+
+  // That's 4 cm and then 3 cm, less the corner, which is rounded off.
+  expect tab.texts(css("#guide strong, .route"))
+    == ["Line, 6.7 cm, curved", "From the center to 2:00 (5.0 cm out)"]
+}
+
 test "a cut follows the hand, unless Shift rules it straight" {
   set_time_limit(120s)
   tab = open_fresh_dough()
