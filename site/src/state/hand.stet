@@ -57,10 +57,14 @@ pub fn drop(holder: Int) {
   if @gesture?.holder == holder { cancel() }
 }
 
-pub fn nudge(by: Point) {
+// The cut runs straight to the blade from its last bend. `bends` leaves one where the blade was.
+pub fn nudge(by: Point, bends: Bool) {
   at = bench.design.shape.kept_on_top((@aim else Point.zero()) + by)
   @aim = at
-  move(keyboard, at, is_ruled: true)
+  if edit @gesture is some(held) and held.holder == keyboard {
+    if not bends and held.track.size > 1 { _ = held.track.pop() }
+    held.track.push(at)
+  }
 }
 
 pub fn lower_or_lift() {

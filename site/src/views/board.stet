@@ -74,10 +74,10 @@ pub action save_picture() {
 
 fn steer(event: KeyEvent) {
   match event.key {
-    "ArrowLeft" => hand.nudge(point(-5.0, 0.0))
-    "ArrowRight" => hand.nudge(point(5.0, 0.0))
-    "ArrowUp" => hand.nudge(point(0.0, -5.0))
-    "ArrowDown" => hand.nudge(point(0.0, 5.0))
+    "ArrowLeft" => hand.nudge(point(-5.0, 0.0), event.shift)
+    "ArrowRight" => hand.nudge(point(5.0, 0.0), event.shift)
+    "ArrowUp" => hand.nudge(point(0.0, -5.0), event.shift)
+    "ArrowDown" => hand.nudge(point(0.0, 5.0), event.shift)
     " " | "Enter" => if not event.repeat { hand.lower_or_lift() }
     else => return
   }
