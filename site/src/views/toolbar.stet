@@ -6,7 +6,10 @@ import ../state/bench
 import ../state/hand
 
 fn hint() -> Text {
-  if hand.aim is not none { return "Arrows move the blade, and Shift bends. Space lowers and lifts." }
+  if hand.aim is not none {
+    return "Arrows move the blade, and Shift bends. Space lowers and lifts."
+  }
+
   if bench.selected is not none { return "The controls now change the cut that's lit." }
   if bench.style.motif != :line { return "Drag out a stem, from its base to its tip." }
   "Drag across the dough to cut it. Tap a cut to change it."
