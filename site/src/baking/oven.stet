@@ -64,6 +64,12 @@ export fn bake(design: Design) -> Bake {
   claim never uses Crust.tear except [Crust.tear_worst]
   claim never uses Crust.score except [Crust.scored]
 
+  // Even after it has burst, the crust is only ever torn by a rise that this dough really has.
+  claim never uses Crust.tear_worst except [relieve]
+  claim before relieve(_, rise) {
+    any step in 1..=36 { identical(rise, rise_at(design, F64(step) / 2.0)) }
+  }
+
   // The burst that's reported is the first that happens, and if there's none, nothing has torn.
   spec untorn = Crust.scored(design.shape, cuts_of(design))
   claim match result.burst {
@@ -107,6 +113,7 @@ pub fn rise_at(design: Design, minute: F64) -> F64 {
 fn relieve(edit crust: Crust, rise: F64) -> Int? {
   proved require crust.is_at_rest
   claim terminates
+  claim before Crust.tear_worst(_, pull) { identical(pull, rise) }
 
   // A crust that can bear the rise comes to no harm, and none is left holding more than it can.
   claim (result is none) == (old crust).bears(rise)

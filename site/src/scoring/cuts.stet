@@ -14,6 +14,10 @@ pub data Cut { stroke: Int, is_drawn: Bool, part: Part, blade: Blade, path: List
 
 spec fn is_repeated(style: Style) -> Bool { style.motif != :line or style.copies > 1 }
 
+spec fn is_held_alike(blade: Blade, other: Blade) -> Bool {
+  blade.depth == other.depth and blade.angle == other.angle
+}
+
 pub fn cuts_of(design: Design) -> List<Cut> {
   // Each drawn line is here once, in the order in which they were made.
   claim result.filter(cut => cut.is_drawn).map(cut => cut.stroke)
@@ -32,6 +36,11 @@ pub fn cuts_of(design: Design) -> List<Cut> {
         and cut.blade == stroke.style.blade
         and identical(cut.path, drawn_path(design.shape, stroke))
     }
+  }
+
+  // A repeat is as deep and as tilted as its line, though its ear may be on the other side.
+  claim every cut in result {
+    design.strokes.get(cut.stroke) is some(stroke) and is_held_alike(cut.blade, stroke.style.blade)
   }
 
   // A plain line with no copies is cut just once.
@@ -94,6 +103,7 @@ data Repeat { part: Part, blade: Blade, path: List<Point> }
 // The stroke's own grains or veins, and then each copy of the whole motif, going clockwise.
 fn repeats(shape: Shape, stroke: Stroke) -> List<Repeat> {
   claim is_repeated(stroke.style) or result.is_empty()
+  claim every repeat in result { is_held_alike(repeat.blade, stroke.style.blade) }
 
   stem = Repeat {
     part: main_part(stroke),
