@@ -1,5 +1,5 @@
 import ../scoring/cuts { cuts_of }
-import ../scoring/design { Design, Style }
+import ../scoring/design { Blade, Depth, Design, Style }
 import ../scoring/geometry { Point, point }
 import ../scoring/samples { across, line, through }
 import ./mesh { Mesh }
@@ -70,6 +70,19 @@ test "a burst isn't told before it happens" {
   expect verdict(invented_bake(), 8.5).title == "Rising"
   expect verdict(invented_bake(), 9.0).detail
     .starts_with("It gave way at minute 9, starting from 3:00 (4.0 cm out).")
+}
+
+fn one_cut(length: Int, depth: Depth) -> Bake {
+  stroke = line((-length / 2, 0), (length / 2, 0), style: Style { blade: Blade { depth } })
+  oven.bake(Design { proofing: :tired, strokes: [stroke] })
+}
+
+test "the advice after a burst would cure it, where depth alone wouldn't" {
+  set_time_limit(120s)
+  (short, deeper, long_and_deep) = (one_cut(40, 6), one_cut(40, 15), one_cut(160, 15))
+  expect deeper.burst is not none and long_and_deep.burst is none
+  expect verdict(short, 40.0).detail
+    .ends_with("Cuts that are both long and deep would take the strain off it.")
 }
 
 test "a loaf that holds is judged by how near it came to bursting" {
