@@ -98,7 +98,7 @@ pub fn verdict(bake: Bake, minute: F64) -> Verdict {
     cure = if bake.cuts.is_empty() {
       "Give the rise a way out, with a long, deep cut."
     } else {
-      "Longer or deeper cuts would take the strain off it."
+      "Cuts that are both long and deep would take the strain off it."
     }
 
     return Verdict {
