@@ -10,7 +10,7 @@ import ./tear { Tear }
 // Strain is counted in whole numbers, on a scale where the crust can bear this much.
 pub const strain_limit = 10_000
 
-// A strain that's read before the crust is at rest can be too high, by 2.4% at most in 400 random
+// A strain that's read before the crust is at rest can be too high, by 2.5% at most in 650 random
 // designs. So such a reading is only trusted if it's past this.
 const sure_strain = 10_400
 
