@@ -12,3 +12,15 @@ test "a first visit starts from a pattern, and choosing another can be undone" {
   tab.click("Undo")
   expect tab.texts(css(".summary")) == ["Round loaf, 20 × 20 cm · 31 cuts"]
 }
+
+test "a classic leaves the proof as it is, and the guide gives it on screen and on paper" {
+  set_time_limit(120s)
+  tab = open_tab("/")
+  tab.click("Short")
+  tab.click("Bâtard")
+  expect tab.texts(css("[aria-label='Proof'] [aria-pressed='true']")) == ["Short"]
+  summary = "Oval loaf, 26 × 16 cm · Proof: Short · 20 cuts"
+  expect tab.is_visible(summary)
+  tab.set_printing(true)
+  expect tab.is_visible(summary)
+}
