@@ -1,0 +1,110 @@
+// The page against a plain model of the whole design: its cuts, its loaf and its proof.
+import random
+import test_tabs { BrowserTab, css, open_tab }
+import ../driver { bake_at_once, cut }
+import ../scoring/design { Design, Proof, Shape }
+import ../scoring/guide
+import ../scoring/patterns { Pattern }
+import ../scoring/samples { line }
+
+with test_tabs
+
+// `past` and `future` are those of the tab that was used last, since a change empties the other's.
+data Model { board: Design, past: List<Design> = [], future: List<Design> = [] }
+
+fn Model.put(edit self, next: Design) {
+  if next == @board { return }
+  @past.push(replace(edit @board, next))
+  @future.clear()
+}
+
+fn Model.forget(edit self) {
+  @past.clear()
+  @future.clear()
+}
+
+fn Model.guide(self) -> List<Text> {
+  titles = guide.steps(@board).map(step => step.title())
+  loaf = if @board.shape == :round { "Round loaf, 20 × 20 cm" } else { "Oval loaf, 26 × 16 cm" }
+  ["{loaf} · Proof: {@board.proofing.label} · {titles.size.with_noun("cut", "cuts")}"] + titles
+}
+
+type Move = draw | classic | fresh | shape | proofing | undo | redo | reload | bake
+
+const moves: List<Move> = [
+  :draw, :draw, :draw, :draw, :classic, :classic, :classic, :fresh, :fresh, :shape, :proofing,
+  :proofing, :undo, :undo, :redo, :reload, :bake,
+]
+
+fn make(move: Move, pick: Int, tab: BrowserTab, edit model: Model) {
+  board = copy model.board
+  match move {
+    :draw => {
+      tenths = 2 + pick % 7
+      half_length = tenths * (if board.shape == :round { 10 } else { 13 })
+      cut(tab, (-half_length, 0), (half_length, 0))
+      stroke = line((-10 * tenths, 0), (10 * tenths, 0))
+      model.put(Design { ..board, strokes: board.strokes + [stroke] })
+    }
+    :classic => {
+      pattern = Pattern.all[pick % Pattern.all.size]
+      tab.click(pattern.label)
+      model.put(Design { ..pattern.design(), proofing: board.proofing })
+    }
+    :fresh => if not board.strokes.is_empty() {
+      tab.click("Fresh dough")
+      model.put(Design { ..board, strokes: [] })
+    }
+    :shape => {
+      shape = Shape.all.first_where(other => other != board.shape) else panic("there are two")
+      tab.click(shape.label)
+      model.put(Design { ..board, shape })
+    }
+    :proofing => {
+      proofing = Proof.all.filter(other => other != board.proofing)[pick % 2]
+      tab.click(proofing.label)
+      model.put(Design { ..board, proofing })
+    }
+    :undo => if model.past.pop() is some(earlier) {
+      tab.click("Undo")
+      model.future.push(replace(edit model.board, earlier))
+    }
+    :redo => if model.future.pop() is some(later) {
+      tab.click("Redo")
+      model.past.push(replace(edit model.board, later))
+    }
+    :reload => {
+      tab.reload()
+      model.forget()
+    }
+    :bake => {
+      bake_at_once(tab)
+      tab.click("Back to the dough")
+    }
+  }
+}
+
+test "whatever is done in two tabs, each control changes just its own part of the design" {
+  set_time_limit(300s)
+  var dice = random.new(u64(each(0..2)))
+  tabs = [open_tab("/"), open_tab("/")]
+  for tab in tabs { tab.resize(1280, 900) }
+
+  var model = Model { board: Pattern.harvest.design() }
+  for tab in tabs {
+    var shuffled = copy moves
+    dice.shuffle(edit shuffled)
+    model.forget()
+    for move in shuffled {
+      make(move, dice.below(100), tab, edit model)
+      for shown in tabs {
+        expect shown.texts(css("[aria-label='Proof'] [aria-pressed='true']"))
+          == [model.board.proofing.label]
+        expect shown.texts(css(".summary, #guide strong")) == model.guide()
+      }
+
+      expect tab.is_disabled("Undo") == model.past.is_empty()
+      expect tab.is_disabled("Redo") == model.future.is_empty()
+    }
+  }
+}
