@@ -27,7 +27,11 @@ pub fn numbers_of(cuts: [Cut], stroke: Int) -> Text {
   if first == last { "Cut {first}" } else { "Cuts {first}–{last}" }
 }
 
-pub fn loaf_size(shape: Shape) -> Text {
+pub fn summary(design: Design, cut_count: Int) -> Text {
+  "{loaf_size(design.shape)} · Proof: {design.proofing.label} · {cut_count.with_noun("cut", "cuts")}"
+}
+
+fn loaf_size(shape: Shape) -> Text {
   "{shape.label} loaf, {(shape.half_width / 5.0).to_fixed(0)} × {(shape.half_height / 5.0).to_fixed(0)} cm"
 }
 

@@ -68,7 +68,9 @@ pub fn cut_along(trail: Trail) {
 
 pub fn clear() { change(it => it.strokes.clear()) }
 
-pub fn start_from(pattern: Design) { change(it => it = pattern) }
+pub fn start_from(pattern: Pattern) {
+  change(it => it = Design { ..pattern.design(), proofing: it.proofing })
+}
 
 pub fn set_shape(shape: Shape) { change(it => it.shape = shape) }
 

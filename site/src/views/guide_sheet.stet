@@ -13,9 +13,7 @@ pub view GuideSheet() {
     <header>
       <hgroup>
         <h2>"Cutting guide"</h2>
-        <p class="summary">
-          "{guide.loaf_size(bench.design.shape)} · {@steps.size.with_noun("cut", "cuts")}"
-        </p>
+        <p class="summary">{guide.summary(bench.design, @steps.size)}</p>
       </hgroup>
       <button disabled={@steps.is_empty()} on.click={Window.print()}>
         <Icon name={icons.printer}/>"Print"

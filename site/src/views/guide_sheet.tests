@@ -13,7 +13,7 @@ test "the guide lists and draws each cut once, in the order that it was made" {
   cut(tab, (-70, 0), (70, 0))
   tab.click("Undo")
   cut(tab, (0, -60), (0, 0))
-  expect tab.texts(css(".summary")) == ["Round loaf, 20 × 20 cm · 2 cuts"]
+  expect tab.texts(css(".summary")) == ["Round loaf, 20 × 20 cm · Proof: Just right · 2 cuts"]
   expect tab.texts(css(".step-number")) == ["1", "2"]
   expect tab.texts(css("#guide strong")) == ["Line, 8.0 cm", "Line, 6.0 cm"]
   expect tab.texts(css(".route"))

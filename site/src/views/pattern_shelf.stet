@@ -10,7 +10,7 @@ pub view PatternShelf() {
     <h2>"Start from a classic"</h2>
     <div class="shelf">
       for pattern in Pattern.all {
-        <button class="plain" on.click={bench.start_from(pattern.design())}>
+        <button class="plain" on.click={bench.start_from(pattern)}>
           <Sketch design={pattern.design()}/>
           {pattern.label}
         </button>

@@ -106,5 +106,5 @@ test "a design stretches to fit an oval loaf" {
   tab.click("Oval")
   expect is_floury(tab, (-108, 0))
   expect tab.texts(css(".summary, #guide strong"))
-    == ["Oval loaf, 26 × 16 cm · 1 cut", "Line, 13.0 cm"]
+    == ["Oval loaf, 26 × 16 cm · Proof: Just right · 1 cut", "Line, 13.0 cm"]
 }
