@@ -1,4 +1,4 @@
-import test_tabs { css, open_tab }
+import test_tabs { BrowserTab, css, open_tab }
 import ../driver { cut, open_fresh_dough }
 
 with test_tabs
@@ -41,4 +41,33 @@ test "no number in a classic's diagram hides another" {
       }
     }
   }
+}
+
+fn reading(tab: BrowserTab, number: Int) -> List<Text> {
+  tab.texts(css("#guide strong, .route"))[2 * number - 2..2 * number].list()
+}
+
+test "a gentle bow is called curved, and its route says which way it goes" {
+  set_time_limit(120s)
+  tab = open_tab("/")
+  tab.click("Bâtard")
+  expect reading(tab, 1) == [
+    "Line, 22.1 cm, curved",
+    "From 9:00 (10.9 cm out) through 12:00 (1.8 cm out) to 3:00 (11.0 cm out)",
+  ]
+  expect reading(tab, 2) == [
+    "Stem, 14.4 cm, curved",
+    "From 8:00 (8.4 cm out) through 6:00 (3.7 cm out) to 3:30 (7.3 cm out)",
+  ]
+}
+
+test "a leaf's two edges read differently, and a straight cut has only its ends" {
+  set_time_limit(120s)
+  tab = open_tab("/")
+  tab.click("Window")
+  expect reading(tab, 1) == ["Line, 13.6 cm", "From 10:00 (8.2 cm out) to 2:00 (8.2 cm out)"]
+  expect [6, 7].map(number => reading(tab, number)[1]) == [
+    "From 1:30 (0.9 cm out) through 12:30 (3.2 cm out) to 1:30 (5.1 cm out)",
+    "From 1:30 (0.9 cm out) through 2:30 (3.2 cm out) to 1:30 (5.1 cm out)",
+  ]
 }
