@@ -55,3 +55,42 @@ test "each drawn line keeps its own path and blade" (shape: Shape, first: Stroke
   expect drawn[0].cut.path.map(at => shape.spot_at(at)) == first.trail
   expect drawn[1].cut.path.map(at => shape.spot_at(at)) == second.trail
 }
+
+// In tenths of a millimeter, as spots are on a round loaf.
+type HalfSpan = Int where 50 <= it <= 700
+type Offset = Int where -300 <= it <= 300
+
+// Someone who reads only the words mustn't be sent along a straight line, or to the wrong side.
+test "an arch that's 3 mm high or 2.5% longer than its span is curved, and goes by its peak" (
+  half_span: HalfSpan,
+  y: Offset,
+  height: Offset,
+) {
+  trail = [Spot { x: -half_span, y }, Spot { x: 0, y: y + height }, Spot { x: half_span, y }]
+  step = first_step(Stroke { trail })
+  [from, peak, to] = step.cut.path.map(place) else panic("an arch has three points")
+  is_steep = 1600 * (half_span * half_span + height * height) > 1681 * half_span * half_span
+  is_bowed = height.abs() >= 30 or is_steep
+  expect step.title().ends_with(", curved") == is_bowed
+  expect step.route()
+    == if is_bowed { "From {from} through {peak} to {to}" } else { "From {from} to {to}" }
+}
+
+test "a bow of just 3 mm is curved wherever it lies and however it's turned, and 2.9 mm isn't" {
+  height = each(29, 30)
+  for y in -100..100 {
+    trail = [Spot { x: -600, y }, Spot { x: 400, y: y + height }, Spot { x: 600, y }]
+    for step in steps(Design { strokes: [Stroke { trail, style: Style { copies: 7 } }] }) {
+      expect step.title().ends_with(", curved") == (height == 30)
+    }
+  }
+}
+
+test "a curve goes through the place halfway along its length, and not through its widest" {
+  hook = first_step(through([(-60, 0), (40, 0), (40, 20)]))
+  expect hook.route() == "From 9:00 (6.0 cm out) through the center to 4:00 (4.5 cm out)"
+
+  // This one's middle is on the line between its ends, and it's only 0.9% longer than that.
+  wave = first_step(through([(-60, 20), (-30, 24), (30, 16), (60, 20)]))
+  expect wave.route() == "From 8:30 (6.3 cm out) through 6:00 (2.0 cm out) to 3:30 (6.3 cm out)"
+}
