@@ -119,7 +119,7 @@ test "the keys can make a curve, as the mouse can" {
 
   // That's 4 cm and then 3 cm, less the corner, which is rounded off.
   expect tab.texts(css("#guide strong, .route"))
-    == ["Line, 6.8 cm, curved", "From the center to 2:00 (5.0 cm out)"]
+    == ["Line, 6.8 cm, curved", "From the center through 3:00 (3.4 cm out) to 2:00 (5.0 cm out)"]
 }
 
 test "a cut follows the hand, unless Shift rules it straight" {

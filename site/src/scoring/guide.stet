@@ -2,7 +2,11 @@
 import math { tau }
 import ./cuts { Cut, cuts_of }
 import ./design { Design, Shape, Style }
-import ./geometry { Point, distance, heading_along, left_of, length, swings }
+import ./geometry { Point, distance_to_path, heading_along, left_of, length, point_along, swings }
+
+// A cut that strays this many millimeters from straight is curved. It's a hair under 3, so that
+// rounding can't make a bow of just that much straight.
+const least_bow = 3.0 - 1e-9
 
 pub data Step { key number: Int, cut: Cut }
 
@@ -41,12 +45,18 @@ pub fn motif_name(style: Style) -> Text {
 
 pub fn Step.title(self) -> Text {
   path = @cut.path
-  is_curved = length(path) > 1.025 * distance(path[0], path[path.size - 1])
-  "{@cut.part.label}, {centimeters(length(path))}{if is_curved { ", curved" } else { "" }}"
+  "{@cut.part.label}, {centimeters(length(path))}{if is_curved(path) { ", curved" } else { "" }}"
 }
 
 pub fn Step.route(self) -> Text {
-  "From {place(@cut.path[0])} to {place(@cut.path[@cut.path.size - 1])}"
+  path = @cut.path
+  through = if is_curved(path) { " through {place(point_along(path, 0.5))}" } else { "" }
+  "From {place(path[0])}{through} to {place(path[path.size - 1])}"
+}
+
+fn is_curved(path: [Point]) -> Bool {
+  chord = [path[0], path[path.size - 1]]
+  length(path) > 1.025 * length(chord) or path.any(at => distance_to_path(chord, at) >= least_bow)
 }
 
 pub fn Step.grip(self) -> Text {
