@@ -40,6 +40,17 @@ pub fn cut(tab: BrowserTab, from: (Int, Int), to: (Int, Int)) {
   tab.pointer_up()
 }
 
+// Drags through each place in turn, and leaves the blade down.
+pub fn start_drag(tab: BrowserTab, places: [(Int, Int)]) {
+  start_cut(tab, places[0], places[1])
+  for at in places[2..] { point_at(tab, at) }
+}
+
+pub fn drag(tab: BrowserTab, places: [(Int, Int)]) {
+  start_drag(tab, places)
+  tab.pointer_up()
+}
+
 pub fn tap(tab: BrowserTab, at: (Int, Int)) { cut(tab, at, at) }
 
 pub fn bake_at_once(tab: BrowserTab) {
