@@ -1,5 +1,5 @@
 import ./design { Spot }
-import ./geometry { point }
+import ./geometry { point, turned }
 
 fn traced(track: [(Int, Int)]) -> List<Spot> {
   trail = trail_of(:round, track.map(((x, y)) => point(F64(x), F64(y)))) else return []
@@ -23,4 +23,48 @@ test "a slash from beyond the loaf is trimmed to its top" {
 test "whatever the hand does, the cut is on the loaf" (track: List<(i8, i8)>) {
   spots = traced(track.map(((x, y)) => (Int(x), Int(y))))
   expect spots.all(spot => spot.x * spot.x + spot.y * spot.y <= 921 * 921)
+}
+
+// Places in millimeters, on the loaf and on the table around it.
+type Drag = List<(i8, i8)> where it.size <= 8
+
+fn track_of(drag: [(i8, i8)]) -> List<Point> { drag.map(((x, y)) => point(F64(x), F64(y)) * 1.25) }
+
+fn trails_of(shape: Shape, track: [Point]) -> List<Trail> {
+  if trail_of(shape, track) is some(trail) { [trail] } else { [] }
+}
+
+test "every part of a cut is by a place where the hand was over the loaf" (
+  shape: Shape,
+  drag: Drag,
+) {
+  track = track_of(drag)
+  if track.is_empty() { return }
+  touched =
+    resampled(track, 1.0).filter(at => shape.reach(at) <= 1.0).map(at => shape.kept_on_top(at))
+
+  // Smoothing can move a cut by 3 mm, and straightening by 4 more.
+  for trail in trails_of(shape, track) {
+    for at in resampled(trail.map(spot => shape.point_at(spot)), 5.0) {
+      expect touched.any(other => distance(at, other) < 7.0)
+    }
+  }
+}
+
+test "a drag cuts just what it would if the blade were lifted while it's off the loaf" (
+  shape: Shape,
+  before: Drag,
+  after: Drag,
+  degrees: u16,
+) {
+  share = each(1.001, 1.2)
+  away = turned(point(share, 0.0), F64(degrees).to_radians())
+    * point(shape.half_width, shape.half_height)
+  (first, second) = (track_of(before) + [away], [away] + track_of(after))
+  expect trails_of(shape, first + second[1..]) == trails_of(shape, first) + trails_of(shape, second)
+}
+
+test "a drag that stays on the loaf is never split" (shape: Shape, drag: Drag) {
+  track = track_of(drag).map(at => at * min(1.0, 0.999 / shape.reach(at)))
+  expect trails_of(shape, track).size <= 1
 }
