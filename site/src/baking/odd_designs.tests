@@ -6,7 +6,7 @@ import ../painting/painter
 import ../scoring/design { Blade, Design, Motif, Shape, Stroke, Style }
 import ../scoring/geometry { Point, distance_to_path, point, turned }
 import ../scoring/samples { line }
-import ../scoring/tracing { trail_of }
+import ../scoring/tracing { trails_of }
 import ./crust { Crust }
 import ./loaf { Loaf }
 import ./oven { Bake }
@@ -59,8 +59,7 @@ fn expect_sound_bake(design: Design) {
 }
 
 fn traced(shape: Shape, track: [Point], style: Style) -> List<Stroke> {
-  trail = trail_of(shape, track) else return []
-  [Stroke { trail, style }]
+  trails_of(shape, track).map(trail => Stroke { trail, style })
 }
 
 test "scribbles bake soundly" {

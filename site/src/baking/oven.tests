@@ -1,7 +1,7 @@
 import ../scoring/design { Proof, Stroke }
 import ../scoring/geometry { distance, distance_to_path, point }
 import ../scoring/samples { across, line }
-import ../scoring/tracing { trail_of }
+import ../scoring/tracing { trails_of }
 import ./crust { strain_limit }
 
 fn burst_of(baked: Bake) -> Burst { baked.burst else panic("it didn't burst") }
@@ -25,7 +25,7 @@ test "going back over a line without lifting the blade doesn't make the loaf bur
   set_time_limit(120s)
   expect bake(Design { strokes: [across(0)] }).burst is none
   track = [point(-60.0, 0.0), point(60.0, 0.0), point(-60.0, each(0.0, 2.0))]
-  trail = trail_of(:round, track) else panic("it's a cut")
+  [trail] = trails_of(:round, track) else panic("it's one cut")
   expect bake(Design { strokes: [Stroke { trail }] }).burst is none
 }
 

@@ -66,10 +66,10 @@ pub data Design { shape: Shape = :round, proofing: Proof = :ready, strokes: List
 
 pub Design is Json
 
-pub fn Design.add(edit self, stroke: Stroke) {
-  claim @strokes == old @strokes + [stroke]
+pub fn Design.add(edit self, strokes: [Stroke]) {
+  claim @strokes == old @strokes + strokes
 
-  @strokes.push(stroke)
+  @strokes.extend(strokes)
 }
 
 pub fn Design.remove(edit self, index: Int) {
@@ -97,6 +97,8 @@ pub const scoring_reach = 0.92
 pub fn Shape.reach(self, at: Point) -> F64 {
   point(at.x / @half_width, at.y / @half_height).length()
 }
+
+pub fn Shape.is_beyond_edge(self, at: Point) -> Bool { @reach(at) > 1.0 }
 
 pub fn Shape.can_score(self, at: Point) -> Bool { @reach(at) <= scoring_reach }
 

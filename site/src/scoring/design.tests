@@ -14,7 +14,8 @@ test "a design comes back from being saved unchanged" (design: Design) {
 
 test "strokes keep their order as others are changed and removed" {
   var design = Design {}
-  for y in [30, -30, 0] { design.add(across(y)) }
+  design.add([across(30)])
+  design.add([across(-30), across(0)])
   design.restyle(1, Style { blade: Blade { depth: 3 } })
   design.remove(0)
   expect design.strokes == [across(-30, depth: 3), across(0)]

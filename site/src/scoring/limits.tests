@@ -1,7 +1,7 @@
 import ./design { Shape, Stroke, Style }
-import ./geometry { point }
+import ./geometry { point, turned }
 import ./samples { line }
-import ./tracing { trail_of }
+import ./tracing { trails_of }
 
 fn reaching(x: Int, y: Int) -> Design {
   Design { strokes: [Stroke { trail: [Spot { x: 0, y: 0 }, Spot { x, y }] }] }
@@ -15,7 +15,7 @@ test "a stored design may have 240 cuts, counting its repeats, and no more" {
   }
 
   expect reloaded(design) == design
-  design.add(line((0, 0), (50, 0)))
+  design.add([line((0, 0), (50, 0))])
   expect reloaded(design) is none
 }
 
@@ -29,8 +29,8 @@ test "a drawn stroke always fits, and none of its repeats leaves the top" (
   style: Style,
   track: List<(i8, i8)>,
 ) {
-  trail = trail_of(shape, track.map(((x, y)) => point(F64(x), F64(y)) * 1.5)) else return
-  design = Design { shape, strokes: [Stroke { trail, style }] }
+  trails = trails_of(shape, track.map(((x, y)) => point(F64(x), F64(y)) * 1.5))
+  design = Design { shape, strokes: trails.map(trail => Stroke { trail, style }) }
   expect check_fit(design) never fails :off_the_top
 
   // The baker may change the loaf's shape afterward.
@@ -43,8 +43,10 @@ test "a drawn stroke always fits, and none of its repeats leaves the top" (
 
 test "a stroke that follows the edge all the way around still fits" {
   shape = each(Shape.round, Shape.oval)
-  track = [(0, 0), (0, -200), (200, 0), (0, 200), (-200, 0), (0, -200), (0, 0)]
-  trail = trail_of(shape, track.map(((x, y)) => point(F64(x), F64(y)))) else panic("it's a cut")
+  near_edge = point(shape.half_width, shape.half_height) * 0.99
+  rim = List.filled_by(37, i => turned(point(0.0, -1.0), F64(10 * i).to_radians()) * near_edge)
+  center = point(0.0, 0.0)
+  [trail] = trails_of(shape, [center] + rim + [center]) else panic("it's one cut")
   expect trail.count(spot => shape.reach(shape.point_at(spot)) > 0.915) > 150
   expect check_fit(Design { shape, strokes: [Stroke { trail }] }) succeeds
 }

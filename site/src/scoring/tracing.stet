@@ -1,16 +1,35 @@
-// Turns the wobbly track of a finger or a mouse into the line that a blade would make.
+// Turns the wobbly track of a finger or a mouse into the lines that a blade would make.
 import ./design { Shape, Trail }
 import ./geometry { Point, distance, distance_to_path, length, resampled, smoothed }
 
 // Anything under this many millimeters is a tap, and not a cut.
 pub const shortest_cut = 5.0
 
-// Returns none if too little of the track is on the loaf.
-pub fn trail_of(shape: Shape, track: [Point]) -> Trail? {
-  if track.size < 2 { return none }
-  dense = resampled(track, 0.5)
+// There's one for each time that the track crosses enough of the loaf, in the order drawn.
+pub fn trails_of(shape: Shape, track: [Point]) -> List<Trail> {
+  pieces_of(shape, track).filter_map(piece => trail_of(shape, piece))
+}
 
-  // A slash may start and end in the air. If it strays off in between, it follows the edge.
+// Splits a track at each point that's beyond the loaf's edge. A loaf has no hollows, so the track
+// can't leave it between two points that are on it.
+fn pieces_of(shape: Shape, track: [Point]) -> List<List<Point>> {
+  var pieces = List<List<Point>>(), start = 0
+  for i in 1..track.size {
+    if shape.is_beyond_edge(track[i]) or i == track.size - 1 {
+      pieces.push(track[start..i + 1].list())
+      start = i
+    }
+  }
+
+  pieces
+}
+
+// Returns none if too little of the piece is on top of the loaf.
+fn trail_of(shape: Shape, piece: [Point]) -> Trail? {
+  dense = resampled(piece, 0.5)
+
+  // A slash may start and end in the air. If it strays down the side in between, it follows the
+  // edge of the top.
   first = try dense.find_where(at => shape.can_score(at))
   last = try dense.find_last_where(at => shape.can_score(at))
   on_loaf = dense[first..last + 1].map(at => shape.kept_on_top(at))

@@ -1,38 +1,45 @@
 import ./design { Spot }
 import ./geometry { point, turned }
+import ./samples { line }
 
-fn traced(track: [(Int, Int)]) -> List<Spot> {
-  trail = trail_of(:round, track.map(((x, y)) => point(F64(x), F64(y)))) else return []
-  trail
+fn traced(track: [(Int, Int)]) -> List<Trail> {
+  trails_of(:round, track.map(((x, y)) => point(F64(x), F64(y))))
 }
 
 expect traced([]).is_empty()
 expect traced([(0, 0), (3, 0)]).is_empty()
 expect traced([(-120, 110), (120, 110)]).is_empty()
 
-expect traced([(-50, 0), (-20, 1), (20, -1), (50, 0)])
-  == [Spot { x: -500, y: 0 }, Spot { x: 500, y: 0 }]
+expect traced([(-50, 0), (-20, 1), (20, -1), (50, 0)]) == [line((-50, 0), (50, 0)).trail]
 
-expect traced([(-50, 0), (0, -20), (50, 0)]).any(spot => spot.y < -180)
+expect traced([(-50, 0), (0, -20), (50, 0)])[0].any(spot => spot.y < -180)
 
 test "a slash from beyond the loaf is trimmed to its top" {
-  [from, to] = traced([(-150, 0), (150, 0)]) else panic("a straight line has two spots")
+  [[from, to]] = traced([(-150, 0), (150, 0)]) else panic("it's one straight line")
   expect -920 <= from.x <= -915 and 915 <= to.x <= 920
 }
 
 test "whatever the hand does, the cut is on the loaf" (track: List<(i8, i8)>) {
-  spots = traced(track.map(((x, y)) => (Int(x), Int(y))))
-  expect spots.all(spot => spot.x * spot.x + spot.y * spot.y <= 921 * 921)
+  for trail in traced(track.map(((x, y)) => (Int(x), Int(y)))) {
+    expect trail.all(spot => spot.x * spot.x + spot.y * spot.y <= 921 * 921)
+  }
+}
+
+test "a drag may touch the loaf's edge, but ends its cut once it's beyond" {
+  expect [100, 101].map(x => traced([(0, 0), (x, 0), (0, 30)]).size) == [1, 2]
+}
+
+test "a piece under 5 mm is dropped, and the others keep their order" {
+  trails = traced([(0, -40), (150, -40), (150, 0), (91, 0), (150, 0), (150, 40), (0, 40)])
+  expect trails.flat_map(trail => trail.map(spot => Int(spot.y))) == [-400, -400, 400, 400]
+  expect traced([(88, 0), (150, 0), (0, 250), (-150, 0), (-88, 0)]).is_empty()
+  expect traced([(86, 0), (150, 0), (0, 250), (-150, 0), (-86, 0)]).size == 2
 }
 
 // Places in millimeters, on the loaf and on the table around it.
 type Drag = List<(i8, i8)> where it.size <= 8
 
 fn track_of(drag: [(i8, i8)]) -> List<Point> { drag.map(((x, y)) => point(F64(x), F64(y)) * 1.25) }
-
-fn trails_of(shape: Shape, track: [Point]) -> List<Trail> {
-  if trail_of(shape, track) is some(trail) { [trail] } else { [] }
-}
 
 test "every part of a cut is by a place where the hand was over the loaf" (
   shape: Shape,

@@ -3,7 +3,7 @@ import storage
 import extra/undo
 import widgets/toasts
 import ../scoring/cuts { cuts_of }
-import ../scoring/design { Design, Proof, Shape, Stroke, Style, Trail }
+import ../scoring/design { Design, Proof, Shape, Stroke, Style }
 import ../scoring/limits { Fitting, check_fit, read_design }
 import ../scoring/patterns { Pattern }
 import ./baking { OutOfOven }
@@ -61,10 +61,7 @@ fn change(make_change: fn(edit Design), keeps_selection: Bool = false) {
   save(fitting, out_of_oven)
 }
 
-pub fn cut_along(trail: Trail) {
-  stroke = Stroke { trail, style: @next_style }
-  change(it => it.add(stroke))
-}
+pub fn add(strokes: [Stroke]) { change(it => it.add(strokes)) }
 
 pub fn clear() { change(it => it.strokes.clear()) }
 

@@ -2,7 +2,7 @@
 import ../scoring/cuts { Cut, cuts_of, stroke_near }
 import ../scoring/design { Design, Stroke }
 import ../scoring/geometry { Point }
-import ../scoring/tracing { trail_of }
+import ../scoring/tracing { trails_of }
 import ./baking
 import ./bench
 
@@ -22,11 +22,11 @@ pub live pending = pending_cuts()
 
 fn pending_cuts() -> List<Cut> {
   held = @gesture else return []
-  trail = trail_of(bench.design.shape, held.track) else return []
-  cuts_of(Design {
-    shape: bench.design.shape,
-    strokes: [Stroke { trail, style: bench.next_style }],
-  })
+  cuts_of(Design { shape: bench.design.shape, strokes: strokes_of(held) })
+}
+
+fn strokes_of(held: Gesture) -> List<Stroke> {
+  trails_of(bench.design.shape, held.track).map(trail => Stroke { trail, style: bench.next_style })
 }
 
 pub fn press(holder: Int, at: Point) {
@@ -44,10 +44,11 @@ pub fn move(holder: Int, at: Point, is_ruled: Bool = false) {
 pub fn lift(holder: Int) {
   if @gesture?.holder != holder { return }
   held = @gesture.take() else return
-  if trail_of(bench.design.shape, held.track) is some(trail) {
-    bench.cut_along(trail)
-  } else {
+  strokes = strokes_of(held)
+  if strokes.is_empty() {
     bench.select(stroke_near(bench.cuts, held.track[0], bench.selected))
+  } else {
+    bench.add(strokes)
   }
 }
 
