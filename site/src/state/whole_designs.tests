@@ -1,4 +1,5 @@
-// The page against a plain model of the whole design: its cuts, its loaf and its proof.
+// The page against a plain model of the whole design: its cuts, its loaf and its proof, and
+// the design that's kept.
 import random
 import test_tabs { BrowserTab, css, open_tab }
 import ../driver { bake_at_once, cut }
@@ -10,12 +11,27 @@ import ../scoring/samples { line }
 with test_tabs
 
 // `past` and `future` are those of the tab that was used last, since a change empties the other's.
-data Model { board: Design, past: List<Design> = [], future: List<Design> = [] }
+data Model {
+  board: Design,
+  kept: Design? = none,
+  past: List<Design> = [],
+  future: List<Design> = [],
+}
 
 fn Model.put(edit self, next: Design) {
   if next == @board { return }
   @past.push(replace(edit @board, next))
   @future.clear()
+}
+
+// The lines that this test draws all have y = 0, and no classic ends with such a line.
+fn Model.has_own_work(self) -> Bool {
+  @board.strokes.last() is some(stroke) and stroke.trail.all(spot => spot.y == 0)
+}
+
+fn Model.start_over(edit self, next: Design) {
+  if @has_own_work() { @kept = @board }
+  @put(next)
 }
 
 fn Model.forget(edit self) {
@@ -29,11 +45,11 @@ fn Model.guide(self) -> List<Text> {
   ["{loaf} · Proof: {@board.proofing.label} · {titles.size.with_noun("cut", "cuts")}"] + titles
 }
 
-type Move = draw | classic | fresh | shape | proofing | undo | redo | reload | bake
+type Move = draw | classic | fresh | bring_back | shape | proofing | undo | redo | reload | bake
 
 const moves: List<Move> = [
-  :draw, :draw, :draw, :draw, :classic, :classic, :classic, :fresh, :fresh, :shape, :proofing,
-  :proofing, :undo, :undo, :redo, :reload, :bake,
+  :draw, :draw, :draw, :draw, :classic, :classic, :classic, :fresh, :fresh, :bring_back,
+  :bring_back, :bring_back, :shape, :proofing, :proofing, :undo, :undo, :redo, :reload, :bake,
 ]
 
 fn make(move: Move, pick: Int, tab: BrowserTab, edit model: Model) {
@@ -49,11 +65,15 @@ fn make(move: Move, pick: Int, tab: BrowserTab, edit model: Model) {
     :classic => {
       pattern = Pattern.all[pick % Pattern.all.size]
       tab.click(pattern.label)
-      model.put(Design { ..pattern.design(), proofing: board.proofing })
+      model.start_over(Design { ..pattern.design(), proofing: board.proofing })
     }
     :fresh => if not board.strokes.is_empty() {
       tab.click("Fresh dough")
-      model.put(Design { ..board, strokes: [] })
+      model.start_over(Design { ..board, strokes: [] })
+    }
+    :bring_back => if copy model.kept is some(kept) {
+      tab.click("Bring back my design")
+      model.start_over(kept)
     }
     :shape => {
       shape = Shape.all.first_where(other => other != board.shape) else panic("there are two")
@@ -84,7 +104,7 @@ fn make(move: Move, pick: Int, tab: BrowserTab, edit model: Model) {
   }
 }
 
-test "whatever is done in two tabs, each control changes just its own part of the design" {
+test "whatever is done in two tabs, the design and the one that's kept are the model's" {
   set_time_limit(300s)
   var dice = random.new(u64(each(0..2)))
   tabs = [open_tab("/"), open_tab("/")]
@@ -101,10 +121,15 @@ test "whatever is done in two tabs, each control changes just its own part of th
         expect shown.texts(css("[aria-label='Proof'] [aria-pressed='true']"))
           == [model.board.proofing.label]
         expect shown.texts(css(".summary, #guide strong")) == model.guide()
+        expect shown.is_visible("Bring back my design") == (model.kept is not none)
       }
 
       expect tab.is_disabled("Undo") == model.past.is_empty()
       expect tab.is_disabled("Redo") == model.future.is_empty()
     }
+
+    // Whatever came last, one click after a reload gives what was kept.
+    for move in [Move.reload, :bring_back] { make(move, 0, tab, edit model) }
+    expect tab.texts(css(".summary, #guide strong")) == model.guide()
   }
 }
