@@ -16,12 +16,14 @@ const config = site.Config {
   wasm: ["site/src/baking/oven", "site/src/painting/painter"],
 }
 
-// Baking never changes the saved design. Only four views' own controls can save one, and none of
-// them works the oven's door. List no function here, since the oven could then call it too.
+// Baking never changes the saved design, or the kept one. Only four views' own controls can save
+// one, and none of them works the oven's door. List no function here, since the oven could then
+// call it too.
 claim never uses bench.save except [ScoringPanel, ScoringBar, Shortcuts, board.Canvas]
+claim never uses bench.keep except [ScoringPanel, ScoringBar]
 claim never uses baking.start except [OvenDoor]
 claim never uses baking.stop except [OvenDoor]
-claim never uses Storage.set except [bench.save]
+claim never uses Storage.set except [bench.save, bench.keep]
 
 type Command = undo | redo | remove | let_go
 

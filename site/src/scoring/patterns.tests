@@ -1,4 +1,5 @@
 import ../baking/oven
+import ./design { Proof, Shape }
 import ./limits { check_fit }
 
 test "each pattern fits its loaf, and bakes without bursting" {
@@ -7,4 +8,26 @@ test "each pattern fits its loaf, and bakes without bursting" {
   expect check_fit(pattern) succeeds
   expect baked.cuts.all(cut => cut.path.all(at => pattern.shape.can_score(at)))
   expect baked.burst is none
+}
+
+test "uncut dough and the classics are never the baker's own, on any loaf and at any proof" (
+  shape: Shape,
+  proofing: Proof,
+  pattern: Pattern,
+) {
+  expect not is_own_work(Design { shape, proofing })
+  expect not is_own_work(Design { shape, proofing, strokes: pattern.strokes() })
+}
+
+test "a classic is the baker's own once a cut is added, changed or removed" (
+  pattern: Pattern,
+  stroke: Stroke,
+) {
+  var added = pattern.design(), changed = pattern.design(), removed = pattern.design()
+  added.add([stroke])
+  changed.restyle(0, stroke.style)
+  removed.remove(0)
+  expect is_own_work(added)
+  expect is_own_work(changed) == (stroke.style != pattern.strokes()[0].style)
+  expect is_own_work(removed) == (pattern != :swirl)  // Swirl has just one line.
 }

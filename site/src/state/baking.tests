@@ -43,17 +43,20 @@ test "nothing that's done while baking changes the saved design or the guide" {
   expect tab.stored(:local, "design") == saved and is_floury(tab, (30, 0))
 }
 
-test "no control of the oven changes the saved design, or what Undo and Redo will do" {
+test "no control of the oven changes the saved design, the kept one, or what Undo and Redo will do" {
   set_time_limit(120s)
   tab = open_fresh_dough()
   tab.set_frame_rate(2)
+  cut(tab, (0, -40), (0, 40))
+  tab.click("Fresh dough")
   cut(tab, (-70, 0), (70, 0))
-  saved = tab.stored(:local, "design")
+  (saved, kept) = (tab.stored(:local, "design"), tab.stored(:local, "kept"))
+  expect kept is not none
   cut(tab, (-50, 40), (50, 40))
   tab.click("Undo")
 
   always(
-    () => tab.stored(:local, "design") == saved,
+    () => tab.stored(:local, "design") == saved and tab.stored(:local, "kept") == kept,
     () => {
       tab.click("Bake it")
       wait(2s)

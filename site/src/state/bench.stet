@@ -1,11 +1,12 @@
-// The design that's being worked on. It's saved at each change, and only this file can change it.
+// The design that's being worked on, and the last of the baker's own that was replaced. They're
+// saved at each change, and only this file can change them.
 import storage
 import extra/undo
 import widgets/toasts
 import ../scoring/cuts { cuts_of }
 import ../scoring/design { Design, Proof, Shape, Stroke, Style }
 import ../scoring/limits { Fitting, check_fit, read_design }
-import ../scoring/patterns { Pattern }
+import ../scoring/patterns { Pattern, is_own_work }
 import ./baking { OutOfOven }
 
 live saved = storage.slot(
@@ -14,6 +15,9 @@ live saved = storage.slot(
   from_text: read_design,
   on.outside_change: forget_past(),
 )
+
+// This is uncut dough until a design has been kept.
+live kept = storage.slot("kept", Design {}, from_text: read_design)
 
 var history = undo.History<Design>.new(max_steps: 200)
 
@@ -36,8 +40,11 @@ pub live style = if @selected is some(index) and @design.strokes.get(index) is s
 
 pub live can_undo = @history.can_undo()
 pub live can_redo = @history.can_redo()
+pub live can_bring_back = not @kept.is_unreadable and is_own_work(@kept.value)
 
 fn save(changed: Fitting, _: OutOfOven) { @saved.set(changed.design) }
+
+fn keep(replaced: Fitting, _: OutOfOven) { @kept.set(replaced.design) }
 
 // Another tab has changed the design, and Undo mustn't erase its work.
 fn forget_past() {
@@ -63,11 +70,20 @@ fn change(make_change: fn(edit Design), keeps_selection: Bool = false) {
 
 pub fn add(strokes: [Stroke]) { change(it => it.add(strokes)) }
 
-pub fn clear() { change(it => it.strokes.clear()) }
+// Puts a whole design on the board, and keeps what was there if it's the baker's own.
+fn start_over(next: Design) {
+  out_of_oven = baking.check_out_of_oven() else return
+  if is_own_work(@design) { keep(known_to_fit(@design), out_of_oven) }
+  change(it => it = next)
+}
+
+pub fn clear() { start_over(Design { ..@design, strokes: [] }) }
 
 pub fn start_from(pattern: Pattern) {
-  change(it => it = Design { ..pattern.design(), proofing: it.proofing })
+  start_over(Design { ..pattern.design(), proofing: @design.proofing })
 }
+
+pub fn bring_back() { start_over(@kept.value) }
 
 pub fn set_shape(shape: Shape) { change(it => it.shape = shape) }
 
@@ -97,16 +113,16 @@ pub fn undo_change() {
   out_of_oven = baking.check_out_of_oven() else return
   select(none)
   var earlier = copy @design
-  if @history.undo(edit earlier) { restore(earlier, out_of_oven) }
+  if @history.undo(edit earlier) { save(known_to_fit(earlier), out_of_oven) }
 }
 
 pub fn redo_change() {
   out_of_oven = baking.check_out_of_oven() else return
   select(none)
   var later = copy @design
-  if @history.redo(edit later) { restore(later, out_of_oven) }
+  if @history.redo(edit later) { save(known_to_fit(later), out_of_oven) }
 }
 
-fn restore(version: Design, out_of_oven: OutOfOven) {
-  save(check_fit(version) catch _ { panic("every design in the history fitted") }, out_of_oven)
+fn known_to_fit(version: Design) -> Fitting {
+  check_fit(version) catch _ { panic("every design that has been on the board fitted") }
 }

@@ -1,5 +1,8 @@
+import json
 import test_tabs { BrowserTab, css, open_tab }
 import ../driver { bake_at_once, cut, open_fresh_dough }
+import ../scoring/design { Design }
+import ../scoring/samples { across, line }
 
 with test_tabs
 
@@ -41,4 +44,46 @@ test "bringing back a design keeps the baker's work that was on the board" {
     tab.click(bring_back)
     expect titles(tab) == [title]
   }
+}
+
+test "Undo and Redo change only the board, and a design stays kept once it's back" {
+  set_time_limit(120s)
+  tab = open_fresh_dough()
+  cut(tab, (-60, 0), (60, 0))
+  tab.click("Fresh dough")
+  kept = tab.stored(:local, "kept")
+  cut(tab, (0, -40), (0, 40))
+  for label in ["Undo", "Undo", "Redo", "Redo", "Undo", bring_back, bring_back] {
+    tab.click(label)
+    expect tab.stored(:local, "kept") == kept
+  }
+
+  // The second click changed nothing, so it's no step.
+  expect titles(tab) == ["Line, 12.0 cm"]
+  tab.click("Undo")
+  expect titles(tab).is_empty()
+}
+
+test "a kept design that's unreadable or breaks the limits isn't offered" {
+  set_time_limit(120s)
+  tab = open_tab("/")
+  full = Design { strokes: List.filled(240, across(0)) }
+  for text in [
+    "\{oops",
+    "\{\}",
+    json.encode(Design { strokes: [line((0, 0), (93, 0))] }),
+    json.encode(Design { strokes: full.strokes + [across(0)] }),
+  ] {
+    tab.store(:local, "kept", json.encode(full))
+    expect tab.is_visible(bring_back)
+    tab.store(:local, "kept", text)
+    expect not tab.is_visible(bring_back)
+    tab.reload()
+    expect not tab.is_visible(bring_back)
+  }
+
+  // The next design to be replaced is offered as usual.
+  tab.store(:local, "design", json.encode(Design { strokes: [across(0)] }))
+  for label in ["Cross", bring_back] { tab.click(label) }
+  expect titles(tab) == ["Line, 12.0 cm"]
 }

@@ -1,4 +1,5 @@
-// The row of patterns to start from.
+// The row of patterns to start from, and the way back to the baker's own design.
+import icons { Icon }
 import ../scoring/cuts { cuts_of }
 import ../scoring/design { Design }
 import ../scoring/patterns { Pattern }
@@ -16,6 +17,11 @@ pub view PatternShelf() {
         </button>
       }
     </div>
+    if bench.can_bring_back {
+      <button on.click={bench.bring_back()}>
+        <Icon name={icons.history}/>"Bring back my design"
+      </button>
+    }
   </section>
 }
 
