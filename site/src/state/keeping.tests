@@ -87,3 +87,39 @@ test "a kept design that's unreadable or breaks the limits isn't offered" {
   for label in ["Cross", bring_back] { tab.click(label) }
   expect titles(tab) == ["Line, 12.0 cm"]
 }
+
+test "a design that was replaced while storage was full is stored with the next change" {
+  set_time_limit(120s)
+  tab = open_fresh_dough()
+  cut(tab, (-60, 0), (60, 0))
+  tab.set_storage_full(true)
+  tab.click("Fresh dough")
+  expect titles(tab).is_empty()
+  tab.set_storage_full(false)
+  tab.click("Cross")
+  tab.reload()
+  tab.click(bring_back)
+  expect titles(tab) == ["Line, 12.0 cm"]
+}
+
+// Chromium stores this many characters for a site.
+const quota = 5 * 1024 * 1024
+
+test "with no room for a second copy, the baker's design is kept or else stays on the board" {
+  set_time_limit(120s)
+  tab = open_tab("/")
+  own = json.encode(Design { strokes: List.filled(20, across(0)) })
+  tab.store(:local, "design", own)
+  tab.store(:local, "filler", "x".repeat(quota - own.size - 200))
+
+  // Uncut dough fits in what's left, but a classic doesn't.
+  tab.click("Cross")
+  expect titles(tab).size == 20
+  expect tab.is_visible("This browser has no room to keep your design, so it stays on the board.")
+  tab.reload()
+  tab.click("Fresh dough")
+  tab.reload()
+  expect titles(tab).is_empty()
+  tab.click(bring_back)
+  expect titles(tab).size == 20
+}
