@@ -42,7 +42,12 @@ pub live can_undo = @history.can_undo()
 pub live can_redo = @history.can_redo()
 pub live can_bring_back = not @kept.is_unreadable and is_own_work(@kept.value)
 
-fn save(changed: Fitting, _: OutOfOven) { @saved.set(changed.design) }
+fn save(changed: Fitting, _: OutOfOven) {
+  @saved.set(changed.design)
+
+  // If there was no room to store the kept design, there may be now.
+  if @kept.has_failed { @kept.set(@kept.value) }
+}
 
 fn keep(replaced: Fitting, _: OutOfOven) { @kept.set(replaced.design) }
 
@@ -73,8 +78,15 @@ pub fn add(strokes: [Stroke]) { change(it => it.add(strokes)) }
 // Puts a whole design on the board, and keeps what was there if it's the baker's own.
 fn start_over(next: Design) {
   out_of_oven = baking.check_out_of_oven() else return
-  if is_own_work(@design) { keep(known_to_fit(@design), out_of_oven) }
+  replaces_own_work = next != @design and is_own_work(@design)
+  if replaces_own_work { keep(known_to_fit(@design), out_of_oven) }
   change(it => it = next)
+
+  // The only stored copy has just been saved over, so it's put back.
+  if replaces_own_work and @kept.has_failed and not @saved.has_failed {
+    undo_change()
+    toasts.show("This browser has no room to keep your design, so it stays on the board.")
+  }
 }
 
 pub fn clear() { start_over(Design { ..@design, strokes: [] }) }
