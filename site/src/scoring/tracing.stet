@@ -13,8 +13,25 @@ pub fn trails_of(shape: Shape, track: [Point]) -> List<Trail> {
 // Splits a track at each point that's beyond the loaf's edge. A loaf has no hollows, so the track
 // can't leave it between two points that are on it.
 fn pieces_of(shape: Shape, track: [Point]) -> List<List<Point>> {
+  // No piece goes off the loaf and comes back, and none ends before it has to.
+  claim every piece in result {
+    piece.size >= 2 and every i in 1..piece.size - 1 { not shape.is_beyond_edge(piece[i]) }
+  }
+
+  claim every i in 1..result.size { shape.is_beyond_edge(result[i][0]) }
+
+  // Each move of the hand is in just one piece, in the order in which they were made.
+  claim if track.size > 0 { identical(result.flat_map(piece => piece[1..]), track[1..]) }
+
   var pieces = List<List<Point>>(), start = 0
   for i in 1..track.size {
+    invariant 0 <= start < i
+    invariant pieces.is_empty() or i == track.size or shape.is_beyond_edge(track[start])
+    invariant if i == track.size { start == i - 1 }
+    invariant if track.size > 0 {
+      identical(pieces.flat_map(piece => piece[1..]), track[1..start + 1])
+    }
+
     if shape.is_beyond_edge(track[i]) or i == track.size - 1 {
       pieces.push(track[start..i + 1].list())
       start = i

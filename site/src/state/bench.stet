@@ -49,7 +49,12 @@ fn save(changed: Fitting, _: OutOfOven) {
   if @kept.has_failed { @kept.set(@kept.value) }
 }
 
-fn keep(replaced: Fitting, _: OutOfOven) { @kept.set(replaced.design) }
+fn keep(replaced: Fitting, _: OutOfOven) {
+  // Browsing the classics never disturbs what's kept.
+  proved require is_own_work(replaced.design)
+
+  @kept.set(replaced.design)
+}
 
 // Another tab has changed the design, and Undo mustn't erase its work.
 fn forget_past() {
@@ -122,6 +127,8 @@ pub fn remove_selected() {
 }
 
 pub fn undo_change() {
+  claim never uses keep
+
   out_of_oven = baking.check_out_of_oven() else return
   select(none)
   var earlier = copy @design
@@ -129,6 +136,8 @@ pub fn undo_change() {
 }
 
 pub fn redo_change() {
+  claim never uses keep
+
   out_of_oven = baking.check_out_of_oven() else return
   select(none)
   var later = copy @design
