@@ -27,7 +27,6 @@ fn pieces_of(shape: Shape, track: [Point]) -> List<List<Point>> {
   for i in 1..track.size {
     invariant 0 <= start < i
     invariant pieces.is_empty() or i == track.size or shape.is_beyond_edge(track[start])
-    invariant if i == track.size { start == i - 1 }
     invariant if track.size > 0 {
       identical(pieces.flat_map(piece => piece[1..]), track[1..start + 1])
     }
