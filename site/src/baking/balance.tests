@@ -1,3 +1,4 @@
+import ../scoring/samples { usual_oval, usual_round }
 import ../scoring/geometry { distance, point }
 
 fn settled(mesh: Mesh, stiffness: [F64]) -> List<Point> {
@@ -13,7 +14,7 @@ fn slit(mesh: Mesh) -> List<F64> {
 }
 
 test "an uncut crust doesn't slide" {
-  mesh = Mesh.over(:round)
+  mesh = Mesh.over(usual_round)
   expect settled(mesh, List.filled(mesh.springs.size, 1.0)).all(shift => shift.length() == 0.0)
 }
 
@@ -22,7 +23,7 @@ fn node_near(mesh: Mesh, y: F64) -> Int {
 }
 
 test "an even crust pulls back alike from both sides of a slit, and less so further off" {
-  var mesh = Mesh.over(:round)
+  var mesh = Mesh.over(usual_round)
   for edit spring in mesh.springs { spring.load = 1.0 }
   shifts = settled(mesh, slit(mesh))
   (above, below) = (shifts[node_near(mesh, -1.1)].y, shifts[node_near(mesh, 1.1)].y)
@@ -31,13 +32,13 @@ test "an even crust pulls back alike from both sides of a slit, and less so furt
 }
 
 test "a mesh that's still sliding isn't said to be at rest" {
-  mesh = Mesh.over(:round)
+  mesh = Mesh.over(usual_round)
   var shifts = List.filled(mesh.nodes.size, Point.zero())
   expect not settle(mesh, slit(mesh), edit shifts, 16)
 }
 
 test "at rest, the forces on every node cancel" {
-  mesh = Mesh.over(:oval)
+  mesh = Mesh.over(usual_oval)
   stiffness = slit(mesh)
   shifts = settled(mesh, stiffness)
   var forces = shifts.map(shift => -shift * grip)

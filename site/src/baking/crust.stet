@@ -1,7 +1,8 @@
 // The crust of one loaf: which of its springs are whole, and how strained they are.
 import math { pi }
 import ../scoring/cuts { Cut }
-import ../scoring/design { Blade, Shape }
+import ../scoring/design { Blade }
+import ../scoring/footprint { Footprint }
 import ../scoring/geometry { Point, length, swings }
 import ./balance
 import ./mesh { Crossing, Mesh, spacing }
@@ -48,10 +49,10 @@ pub type Crust {
   }
   claim every method { identical(@mesh, old @mesh) }
 
-pub fn Crust.scored(shape: Shape, cuts: [Cut]) -> Crust {
+pub fn Crust.scored(footprint: Footprint, cuts: [Cut]) -> Crust {
   claim result.is_at_rest and result.tears.is_empty()
 
-  mesh = Mesh.over(shape)
+  mesh = Mesh.over(footprint)
   links = List.filled(mesh.springs.size, Link.whole)
   shifts = List.filled(mesh.nodes.size, Point.zero())
   var crust = Crust { mesh, links, shifts }

@@ -1,14 +1,14 @@
 import math
 import random
 import ../scoring/cuts { cuts_of }
-import ../scoring/design { Design, Stroke, Style }
-import ../scoring/samples { across, line, through }
+import ../scoring/design { Design, Shape, Stroke, Style }
+import ../scoring/samples { across, line, through, usual_oval, usual_round }
 import ./opening { Opening }
 
 // How wide each cut is along its length after a usual rise, if the crust holds.
 fn profiles(strokes: [Stroke], shape: Shape = :round) -> List<List<F64>> {
   cuts = cuts_of(Design { shape, strokes })
-  crust = Crust.scored(shape, cuts)
+  crust = Crust.scored(Footprint(shape), cuts)
   List.filled_by(cuts.size, i => {
     sections = Opening.of_cut(crust, i, cuts[i].path).sections
     tension = crust.tension(1.0)
@@ -26,12 +26,12 @@ fn total_opening(strokes: [Stroke]) -> F64 {
 }
 
 fn worst_strain(strokes: [Stroke]) -> Int {
-  Crust.scored(:round, cuts_of(Design { strokes })).strains(1.0).max() else 0
+  Crust.scored(usual_round, cuts_of(Design { strokes })).strains(1.0).max() else 0
 }
 
 // The claims on tearing take these strains on trust.
 test "an uncut crust is at its limit where the rise stretches it by 72%" {
-  crust = Crust.scored(:oval, [])
+  crust = Crust.scored(usual_oval, [])
   rise = each(0.0, 0.5, 1.25)
   for i, strain in crust.strains(rise) {
     stretch = 0.88 * rise * crust.mesh.springs[i].load
@@ -40,7 +40,7 @@ test "an uncut crust is at its limit where the rise stretches it by 72%" {
 }
 
 test "beside a cut, a spring's strain follows how far its ends have moved apart" {
-  crust = Crust.scored(:round, cuts_of(Design { strokes: [line((-30, -10), (40, 25))] }))
+  crust = Crust.scored(usual_round, cuts_of(Design { strokes: [line((-30, -10), (40, 25))] }))
   tension = crust.tension(1.0)
   expect 0.5 < tension < 0.88
   for i, strain in crust.strains(1.0) {

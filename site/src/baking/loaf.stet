@@ -1,6 +1,7 @@
 // The loaf as it looks at one moment of a bake.
 import math { tau }
-import ../scoring/design { Blade, Shape }
+import ../scoring/design { Blade }
+import ../scoring/footprint { Footprint, footprint_of }
 import ../scoring/geometry { Point, point }
 import ./opening { Opening }
 import ./oven { Bake, Stage, bake_minutes, rise_at }
@@ -19,8 +20,8 @@ pub data Gash { ribs: List<Rib>, area: F64, depth: F64, lean: F64, is_torn: Bool
 // `outline` has the distance to the loaf's edge at even angles. `baked` runs from 0 to 1.
 pub data Loaf { outline: List<F64>, gashes: List<Gash> = [], baked: F64 = 0.0, tension: F64 = 0.0 }
 
-pub fn Loaf.raw(shape: Shape) -> Loaf {
-  Loaf { outline: List.filled_by(outline_points, i => 1.0 / shape.reach(outward(i))) }
+pub fn Loaf.raw(footprint: Footprint) -> Loaf {
+  Loaf { outline: List.filled_by(outline_points, i => 1.0 / footprint.reach(outward(i))) }
 }
 
 pub fn Loaf.at(bake: Bake, minute: F64) -> Loaf {
@@ -82,14 +83,14 @@ fn outward(index: Int) -> Point {
 
 // The edge follows the nodes that are near it.
 fn outline(bake: Bake, stage: Stage, tension: F64) -> List<F64> {
-  shape = bake.design.shape
+  footprint = footprint_of(bake.design)
   var rim = List<(Point, Point)>()
   for node, at in bake.mesh.nodes {
-    if shape.reach(at) > 0.96 { rim.push((at, stage.shifts[node])) }
+    if footprint.reach(at) > 0.96 { rim.push((at, stage.shifts[node])) }
   }
 
   List.filled_by(outline_points, i => {
-    edge = outward(i) / shape.reach(outward(i))
+    edge = outward(i) / footprint.reach(outward(i))
     var total = Point.zero(), total_weight = 0.0
     for (at, shift) in rim {
       weight = (-(at - edge).length_squared() / 900.0).exp()

@@ -1,10 +1,10 @@
 import random
 import ../scoring/design { Design, Stroke }
-import ../scoring/samples { across, line, through }
+import ../scoring/samples { across, line, through, usual_oval }
 import ./oven
 
 test "raw dough is the size of its shape" {
-  outline = Loaf.raw(:oval).outline
+  outline = Loaf.raw(usual_oval).outline
   expect outline[0].is_near(130.0, 0.001) and outline[24].is_near(80.0, 0.001)
 }
 

@@ -1,6 +1,6 @@
 // The crust is modeled as a net of small springs, joined in triangles.
 import extra/perlin { Noise }
-import ../scoring/design { Shape }
+import ../scoring/footprint { Footprint }
 import ../scoring/geometry { Point, distance, point }
 
 // The length of a spring, in millimeters.
@@ -17,20 +17,20 @@ pub data Spring { from: Int, to: Int, heading: Point, load: F64 }
 // The springs are in the order of their `to`, and each comes from an earlier node.
 pub data Mesh { nodes: List<Point>, springs: List<Spring> }
 
-pub fn Mesh.over(shape: Shape) -> Mesh {
-  reach = (shape.half_width / spacing * 1.5).to_int_clamped()
+pub fn Mesh.over(footprint: Footprint) -> Mesh {
+  reach = (footprint.half_width / spacing * 1.5).to_int_clamped()
   var mesh = Mesh { nodes: [], springs: [] }
   var node_at = Map<(Int, Int), Int>()
   for row in -reach..=reach {
     for column in -reach..=reach {
       // The small offsets keep the nodes off the loaf's axes, where many cuts run.
       at = point((F64(column) + F64(row) / 2.0 + 0.23) * spacing, (F64(row) + 0.47) * row_height)
-      if shape.reach(at) > 1.0 { continue }
+      if footprint.reach(at) > 1.0 { continue }
       node = mesh.nodes.size
       node_at[(row, column)] = node
       mesh.nodes.push(at)
       for neighbor in [(row, column - 1), (row - 1, column), (row - 1, column + 1)] {
-        if node_at.get(neighbor) is some(other) { mesh.join(shape, other, node) }
+        if node_at.get(neighbor) is some(other) { mesh.join(footprint, other, node) }
       }
     }
   }
@@ -38,21 +38,21 @@ pub fn Mesh.over(shape: Shape) -> Mesh {
   mesh
 }
 
-fn Mesh.join(edit self, shape: Shape, from: Int, to: Int) {
+fn Mesh.join(edit self, footprint: Footprint, from: Int, to: Int) {
   heading = (@nodes[to] - @nodes[from]) / spacing
   @springs.push(Spring {
     from,
     to,
     heading,
-    load: load_at(shape, @nodes[from].mix(@nodes[to], 0.5), heading),
+    load: load_at(footprint, @nodes[from].mix(@nodes[to], 0.5), heading),
   })
 }
 
 // The crust is tightest on top, and slackens down the sides. Like a sausage, a long loaf is
 // stretched more around its middle than along its length.
-fn load_at(shape: Shape, at: Point, heading: Point) -> F64 {
-  height = 1.0 - 0.55 * shape.reach(at).powi(4)
-  slimness = 1.0 - shape.half_height / shape.half_width
+fn load_at(footprint: Footprint, at: Point, heading: Point) -> F64 {
+  height = 1.0 - 0.55 * footprint.reach(at).powi(4)
+  slimness = 1.0 - footprint.half_height / footprint.half_width
   girth = 1.0 + 0.3 * slimness * (heading.y * heading.y - heading.x * heading.x)
   height * girth * (1.0 + 0.14 * unevenness.sample(at.x, at.y))
 }

@@ -4,8 +4,9 @@ import random
 import ../painting/frame { Frame, board_height, board_width }
 import ../painting/painter
 import ../scoring/design { Blade, Design, Motif, Shape, Stroke, Style }
+import ../scoring/footprint { Footprint, footprint_of }
 import ../scoring/geometry { Point, distance_to_path, point, turned }
-import ../scoring/samples { line }
+import ../scoring/samples { line, usual_round }
 import ../scoring/tracing { trails_of }
 import ./crust { Crust }
 import ./loaf { Loaf }
@@ -14,7 +15,7 @@ import ./report
 
 // Scoring could otherwise open the crust anywhere, and no claim on tearing would notice.
 fn expect_open_only_where_cut(bake: Bake) {
-  for spring, link in Crust.scored(bake.design.shape, bake.cuts).links {
+  for spring, link in Crust.scored(footprint_of(bake.design), bake.cuts).links {
     if link is :open(seam, _) {
       expect distance_to_path(bake.cuts[seam].path, bake.mesh.middle(spring)) < 1.26
     }
@@ -49,7 +50,7 @@ fn expect_sound_bake(design: Design) {
   expect baked.gashes.any(gash => gash.is_torn) == (bake.burst is not none)
   for gash in baked.gashes {
     for rib in gash.ribs {
-      expect 0.0 <= rib.width < 65.0 and design.shape.reach(rib.at) < 1.35
+      expect 0.0 <= rib.width < 65.0 and footprint_of(design).reach(rib.at) < 1.35
     }
   }
 
@@ -58,8 +59,8 @@ fn expect_sound_bake(design: Design) {
   expect painter.paint_loaf(baked, Frame { columns: 108, rows: 90 }).size == 108 * 90 * 4
 }
 
-fn traced(shape: Shape, track: [Point], style: Style) -> List<Stroke> {
-  trails_of(shape, track).map(trail => Stroke { trail, style })
+fn traced(footprint: Footprint, track: [Point], style: Style) -> List<Stroke> {
+  trails_of(footprint, track).map(trail => Stroke { trail, style })
 }
 
 test "scribbles bake soundly" {
@@ -70,7 +71,7 @@ test "scribbles bake soundly" {
     track =
       List.filled_by(2 + dice.below(3), _ => point(dice.float() - 0.5, dice.float() - 0.5) * 220.0)
     blade = Blade { depth: 1 + dice.below(15), angle: 20 + dice.below(71) }
-    design.strokes += traced(design.shape, track, Style {
+    design.strokes += traced(footprint_of(design), track, Style {
       blade,
       motif: Motif.all[dice.below(3)],
       copies: 1 + dice.below(2),
@@ -86,7 +87,7 @@ test "a hand that goes round and round, or back and forth, bakes soundly" {
   corners =
     List.filled_by(2 + dice.below(3), _ => point(dice.float() - 0.5, dice.float() - 0.5) * 120.0)
   track = List.filled_by(2 * corners.size + 1, i => corners[i % corners.size])
-  expect_sound_bake(Design { proofing: :tired, strokes: traced(:round, track, Style {}) })
+  expect_sound_bake(Design { proofing: :tired, strokes: traced(usual_round, track, Style {}) })
 }
 
 test "a deep ring, which frees an island of crust, bakes soundly" {
@@ -96,7 +97,9 @@ test "a deep ring, which frees an island of crust, bakes soundly" {
     41,
     i => point((math.tau * F64(i) / 40.0).cos(), (math.tau * F64(i) / 40.0).sin()) * radius,
   )
-  expect_sound_bake(Design { strokes: traced(:round, ring, Style { blade: Blade { depth: 15 } }) })
+  expect_sound_bake(Design {
+    strokes: traced(usual_round, ring, Style { blade: Blade { depth: 15 } }),
+  })
 }
 
 test "the liveliest dough stays on the board, with one deep cut near its edge" {
@@ -126,7 +129,7 @@ test "twenty meters of scribble don't keep the baker waiting" {
     turned(point(32.0, 0.0), math.tau * turns) + turned(point(0.5 * turns, 0.0), turns)
   })
 
-  strokes = traced(:round, track, Style { blade: Blade { depth: 1 }, copies: 2 })
+  strokes = traced(usual_round, track, Style { blade: Blade { depth: 1 }, copies: 2 })
   expect oven.bake(Design { proofing: :young, strokes }).burst is not none
 }
 

@@ -1,6 +1,7 @@
 // Bakes a design, and keeps a record that can be played back.
 import ../scoring/cuts { Cut, cuts_of }
 import ../scoring/design { Design }
+import ../scoring/footprint { footprint_of }
 import ../scoring/geometry { Point }
 import ./crust { Crust, strain_limit }
 import ./mesh { Mesh }
@@ -71,7 +72,7 @@ export fn bake(design: Design) -> Bake {
   }
 
   // The burst that's reported is the first that happens, and if there's none, nothing has torn.
-  spec untorn = Crust.scored(design.shape, cuts_of(design))
+  spec untorn = Crust.scored(footprint_of(design), cuts_of(design))
   claim match result.burst {
     none => holds_for(untorn, design, 36)
     some(burst) => is_first_break(untorn, design, burst)
@@ -80,7 +81,7 @@ export fn bake(design: Design) -> Bake {
   claim tears_follow_burst(result.stages, result.cuts.size, result.burst)
 
   cuts = cuts_of(design)
-  var crust = Crust.scored(design.shape, cuts)
+  var crust = Crust.scored(footprint_of(design), cuts)
   var stages: List<Stage> = [stage_of(crust, cuts, 0.0)]
   var burst: Burst? = none
   spec scored = crust

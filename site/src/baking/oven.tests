@@ -1,6 +1,6 @@
 import ../scoring/design { Proof, Stroke }
 import ../scoring/geometry { distance, distance_to_path, point }
-import ../scoring/samples { across, line }
+import ../scoring/samples { across, line, usual_round }
 import ../scoring/tracing { trails_of }
 import ./crust { strain_limit }
 
@@ -25,7 +25,7 @@ test "going back over a line without lifting the blade doesn't make the loaf bur
   set_time_limit(120s)
   expect bake(Design { strokes: [across(0)] }).burst is none
   track = [point(-60.0, 0.0), point(60.0, 0.0), point(-60.0, each(0.0, 2.0))]
-  [trail] = trails_of(:round, track) else panic("it's one cut")
+  [trail] = trails_of(usual_round, track) else panic("it's one cut")
   expect bake(Design { strokes: [Stroke { trail }] }).burst is none
 }
 
@@ -35,7 +35,7 @@ test "a burst starts at the worst spot, as soon as that passes the limit" {
   baked = bake(design)
   burst = burst_of(baked)
 
-  untorn = Crust.scored(design.shape, cuts_of(design))
+  untorn = Crust.scored(footprint_of(design), cuts_of(design))
   expect untorn.strains(rise_at(design, burst.minute - 0.5)).all(strain => strain <= strain_limit)
   strains = untorn.strains(rise_at(design, burst.minute))
   var worst = 0
@@ -82,7 +82,7 @@ test "each spring that a running tear breaks is past the limit at rest too" {
     Design { shape: :oval, proofing: :young, strokes: [across(30, depth: 6)] },
   )
 
-  var crust = Crust.scored(design.shape, cuts_of(design))
+  var crust = Crust.scored(footprint_of(design), cuts_of(design))
   var torn = 0
   for half_minutes in 1..=36 {
     torn += tear_under_watch(edit crust, rise_at(design, F64(half_minutes) / 2.0))

@@ -1,6 +1,6 @@
 import ../baking/oven
 import ../scoring/design { Design }
-import ../scoring/samples { across, through }
+import ../scoring/samples { across, through, usual_oval }
 
 const small = Frame { columns: 324, rows: 270 }
 
@@ -11,7 +11,7 @@ fn pixel_at(picture: [u8], x: Int, y: Int) -> List<Int> {
 }
 
 test "raw dough is pale, and covers just its own shape" {
-  picture = paint_loaf(Loaf.raw(:oval), small)
+  picture = paint_loaf(Loaf.raw(usual_oval), small)
   expect picture.size == 324 * 270 * 4
   expect pixel_at(picture, 0, 0).all(level => level > 170)
   expect pixel_at(picture, -126, 0)[3] == 255 and pixel_at(picture, 0, -76)[3] == 255

@@ -1,7 +1,8 @@
 // Works out every pass of the blade that a design takes. The dough, the oven and the guide all
 // work from this one list.
 import math { tau }
-import ./design { Blade, Design, Shape, Stroke, Style }
+import ./design { Blade, Design, Stroke, Style }
+import ./footprint { Footprint, footprint_of }
 import ./geometry { Point, distance_to_path, length, point, turned }
 import ./motifs { Part, sprigs }
 
@@ -34,7 +35,7 @@ pub fn cuts_of(design: Design) -> List<Cut> {
     if cut.is_drawn {
       design.strokes.get(cut.stroke) is some(stroke)
         and cut.blade == stroke.style.blade
-        and identical(cut.path, drawn_path(design.shape, stroke))
+        and identical(cut.path, drawn_path(footprint_of(design), stroke))
     }
   }
 
@@ -56,10 +57,10 @@ pub fn cuts_of(design: Design) -> List<Cut> {
       is_drawn: true,
       part,
       blade,
-      path: drawn_path(design.shape, stroke),
+      path: drawn_path(footprint_of(design), stroke),
     })
 
-    for repeat in repeats(design.shape, stroke) {
+    for repeat in repeats(footprint_of(design), stroke) {
       cuts.push(Cut {
         stroke: index,
         is_drawn: false,
@@ -87,11 +88,11 @@ pub fn stroke_near(cuts: [Cut], at: Point, lit: Int?) -> Int? {
   }
 }
 
-fn drawn_path(shape: Shape, stroke: Stroke) -> List<Point> {
+fn drawn_path(footprint: Footprint, stroke: Stroke) -> List<Point> {
   claim result.size == stroke.trail.size
-  claim every i, spot in stroke.trail { identical(result[i], shape.point_at(spot)) }
+  claim every i, spot in stroke.trail { identical(result[i], footprint.point_at(spot)) }
 
-  stroke.trail.map(spot => shape.point_at(spot))
+  stroke.trail.map(spot => footprint.point_at(spot))
 }
 
 fn main_part(stroke: Stroke) -> Part {
@@ -101,35 +102,35 @@ fn main_part(stroke: Stroke) -> Part {
 data Repeat { part: Part, blade: Blade, path: List<Point> }
 
 // The stroke's own grains or veins, and then each copy of the whole motif, going clockwise.
-fn repeats(shape: Shape, stroke: Stroke) -> List<Repeat> {
+fn repeats(footprint: Footprint, stroke: Stroke) -> List<Repeat> {
   claim is_repeated(stroke.style) or result.is_empty()
   claim every repeat in result { is_held_alike(repeat.blade, stroke.style.blade) }
 
   stem = Repeat {
     part: main_part(stroke),
     blade: stroke.style.blade,
-    path: drawn_path(shape, stroke),
+    path: drawn_path(footprint, stroke),
   }
 
-  motif = [stem] + sprigs_on_loaf(shape, stroke)
+  motif = [stem] + sprigs_on_loaf(footprint, stroke)
   var found = motif[1..].list()
   for turn in 1..stroke.style.copies {
     radians = tau * F64(turn) / F64(stroke.style.copies)
     for cut in motif {
-      found.push(Repeat { ..cut, path: cut.path.map(at => around(shape, at, radians)) })
+      found.push(Repeat { ..cut, path: cut.path.map(at => around(footprint, at, radians)) })
     }
   }
 
   found
 }
 
-fn sprigs_on_loaf(shape: Shape, stroke: Stroke) -> List<Repeat> {
+fn sprigs_on_loaf(footprint: Footprint, stroke: Stroke) -> List<Repeat> {
   style = stroke.style
   var found = List<Repeat>()
-  for sprig in sprigs(style.motif, drawn_path(shape, stroke), style.pairs) {
+  for sprig in sprigs(style.motif, drawn_path(footprint, stroke), style.pairs) {
     // The flaps lie away from the stem, so the two halves mirror each other.
     blade = Blade { ..style.blade, flap: sprig.side }
-    for path in pieces_on_loaf(shape, sprig.path) {
+    for path in pieces_on_loaf(footprint, sprig.path) {
       found.push(Repeat { part: sprig.part, blade, path })
     }
   }
@@ -137,10 +138,10 @@ fn sprigs_on_loaf(shape: Shape, stroke: Stroke) -> List<Repeat> {
   found
 }
 
-fn pieces_on_loaf(shape: Shape, path: [Point]) -> List<List<Point>> {
+fn pieces_on_loaf(footprint: Footprint, path: [Point]) -> List<List<Point>> {
   var pieces = List<List<Point>>(), start = 0
   for end in 0..=path.size {
-    if end < path.size and shape.can_score(path[end]) { continue }
+    if end < path.size and footprint.can_score(path[end]) { continue }
     if length(path[start..end]) >= shortest_sprig { pieces.push(path[start..end].list()) }
     start = end + 1
   }
@@ -149,7 +150,7 @@ fn pieces_on_loaf(shape: Shape, path: [Point]) -> List<List<Point>> {
 }
 
 // Moves a point around the loaf at the same share of the way to its edge, so it never falls off.
-fn around(shape: Shape, at: Point, radians: F64) -> Point {
-  half_size = point(shape.half_width, shape.half_height)
+fn around(footprint: Footprint, at: Point, radians: F64) -> Point {
+  half_size = point(footprint.half_width, footprint.half_height)
   turned(at / half_size, radians) * half_size
 }

@@ -1,3 +1,4 @@
+import ./design { Shape }
 import ./geometry { distance }
 import ./samples { across, line }
 
@@ -41,7 +42,7 @@ test "grains that would miss the loaf are left out" {
 test "no grain, edge or vein leaves the loaf" (shape: Shape, stroke: Stroke) {
   for cut in cuts_of(Design { shape, strokes: [stroke] }) {
     if cut.part is :line | :stem { continue }
-    expect cut.path.all(at => shape.reach(at) < 0.921)
+    expect cut.path.all(at => Footprint(shape).reach(at) < 0.921)
   }
 }
 

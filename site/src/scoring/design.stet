@@ -1,6 +1,5 @@
 // A design is all that the baker chooses, and the only thing that's saved.
 import json { Json }
-import ./geometry { Point, point }
 
 pub type Depth = Int where 1 <= it <= 15   // Millimeters.
 pub type Angle = Int where 20 <= it <= 90  // Degrees from the dough, so 90 is upright.
@@ -89,29 +88,3 @@ pub fn Design.restyle(edit self, index: Int, style: Style) {
 
   @strokes[index].style = style
 }
-
-// Past this share of the way to the edge, the loaf's side is too steep to score.
-pub const scoring_reach = 0.92
-
-// This is 0 in the middle of the loaf, and 1 at its edge.
-pub fn Shape.reach(self, at: Point) -> F64 {
-  point(at.x / @half_width, at.y / @half_height).length()
-}
-
-pub fn Shape.is_beyond_edge(self, at: Point) -> Bool { @reach(at) > 1.0 }
-
-pub fn Shape.can_score(self, at: Point) -> Bool { @reach(at) <= scoring_reach }
-
-pub fn Shape.kept_on_top(self, at: Point) -> Point {
-  if @can_score(at) { at } else { at * (scoring_reach / @reach(at)) }
-}
-
-pub fn Shape.point_at(self, spot: Spot) -> Point {
-  point(F64(spot.x) * @half_width, F64(spot.y) * @half_height) / 1000.0
-}
-
-pub fn Shape.spot_at(self, at: Point) -> Spot {
-  Spot { x: thousandths(at.x / @half_width), y: thousandths(at.y / @half_height) }
-}
-
-fn thousandths(share: F64) -> Thousandths { (share * 1000.0).round().to_int_clamped(-1000, 1000) }

@@ -1,3 +1,4 @@
+import ./footprint { Footprint }
 import ./design { Blade, Shape, Side, Spot, Stroke }
 import ./geometry { point }
 import ./samples { across, line, through }
@@ -52,8 +53,8 @@ test "the same line drawn twice is two steps" {
 test "each drawn line keeps its own path and blade" (shape: Shape, first: Stroke, second: Stroke) {
   drawn = steps(Design { shape, strokes: [first, second] }).filter(step => step.cut.is_drawn)
   expect drawn.map(step => step.cut.blade) == [first.style.blade, second.style.blade]
-  expect drawn[0].cut.path.map(at => shape.spot_at(at)) == first.trail
-  expect drawn[1].cut.path.map(at => shape.spot_at(at)) == second.trail
+  expect drawn[0].cut.path.map(at => Footprint(shape).spot_at(at)) == first.trail
+  expect drawn[1].cut.path.map(at => Footprint(shape).spot_at(at)) == second.trail
 }
 
 // In tenths of a millimeter, as spots are on a round loaf.

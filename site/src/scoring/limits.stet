@@ -1,7 +1,8 @@
 // Which designs fit on a loaf. No other kind is saved, or read back.
 import json
 import ./cuts { cuts_of }
-import ./design { Design, Spot, scoring_reach }
+import ./design { Design, Spot }
+import ./footprint { scoring_reach }
 
 // More than this would be too many to number, or to cut before the dough slumps.
 pub const max_cuts = 240

@@ -1,3 +1,4 @@
+import ./footprint { Footprint }
 import ./design { Shape, Stroke, Style }
 import ./geometry { point, turned }
 import ./samples { line }
@@ -29,24 +30,25 @@ test "a drawn stroke always fits, and none of its repeats leaves the top" (
   style: Style,
   track: List<(i8, i8)>,
 ) {
-  trails = trails_of(shape, track.map(((x, y)) => point(F64(x), F64(y)) * 1.5))
+  trails = trails_of(Footprint(shape), track.map(((x, y)) => point(F64(x), F64(y)) * 1.5))
   design = Design { shape, strokes: trails.map(trail => Stroke { trail, style }) }
   expect check_fit(design) never fails :off_the_top
 
   // The baker may change the loaf's shape afterward.
   for later in Shape.all {
     for cut in cuts_of(Design { ..design, shape: later }) {
-      expect cut.path.all(at => later.reach(at) < 0.921)
+      expect cut.path.all(at => Footprint(later).reach(at) < 0.921)
     }
   }
 }
 
 test "a stroke that follows the edge all the way around still fits" {
   shape = each(Shape.round, Shape.oval)
-  near_edge = point(shape.half_width, shape.half_height) * 0.99
+  footprint = Footprint(shape)
+  near_edge = point(footprint.half_width, footprint.half_height) * 0.99
   rim = List.filled_by(37, i => turned(point(0.0, -1.0), F64(10 * i).to_radians()) * near_edge)
   center = point(0.0, 0.0)
-  [trail] = trails_of(shape, [center] + rim + [center]) else panic("it's one cut")
-  expect trail.count(spot => shape.reach(shape.point_at(spot)) > 0.915) > 150
+  [trail] = trails_of(footprint, [center] + rim + [center]) else panic("it's one cut")
+  expect trail.count(spot => footprint.reach(footprint.point_at(spot)) > 0.915) > 150
   expect check_fit(Design { shape, strokes: [Stroke { trail }] }) succeeds
 }

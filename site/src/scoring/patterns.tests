@@ -1,3 +1,4 @@
+import ./footprint { footprint_of }
 import ../baking/oven
 import ./design { Proof, Shape }
 import ./limits { check_fit }
@@ -6,7 +7,7 @@ test "each pattern fits its loaf, and bakes without bursting" {
   pattern = Pattern.all[each(0..Pattern.all.size)].design()
   baked = oven.bake(pattern)
   expect check_fit(pattern) succeeds
-  expect baked.cuts.all(cut => cut.path.all(at => pattern.shape.can_score(at)))
+  expect baked.cuts.all(cut => cut.path.all(at => footprint_of(pattern).can_score(at)))
   expect baked.burst is none
 }
 

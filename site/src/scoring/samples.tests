@@ -1,5 +1,9 @@
-// Strokes for tests, placed in millimeters on a round loaf.
+// Loaves and strokes for tests. The strokes are placed in millimeters on the usual round loaf.
 import ./design { Angle, Blade, Depth, Spot, Stroke, Style, Trail }
+import ./footprint { Footprint }
+
+pub const usual_round = Footprint(:round)
+pub const usual_oval = Footprint(:oval)
 
 pub fn line(from: (Int, Int), to: (Int, Int), style: Style = Style {}) -> Stroke {
   Stroke {

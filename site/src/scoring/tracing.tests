@@ -1,9 +1,9 @@
-import ./design { Spot }
+import ./design { Shape, Spot }
 import ./geometry { point, turned }
-import ./samples { line }
+import ./samples { line, usual_round }
 
 fn traced(track: [(Int, Int)]) -> List<Trail> {
-  trails_of(:round, track.map(((x, y)) => point(F64(x), F64(y))))
+  trails_of(usual_round, track.map(((x, y)) => point(F64(x), F64(y))))
 }
 
 expect traced([]).is_empty()
@@ -45,14 +45,16 @@ test "every part of a cut is by a place where the hand was over the loaf" (
   shape: Shape,
   drag: Drag,
 ) {
+  footprint = Footprint(shape)
   track = track_of(drag)
   if track.is_empty() { return }
-  touched =
-    resampled(track, 1.0).filter(at => shape.reach(at) <= 1.0).map(at => shape.kept_on_top(at))
+  touched = resampled(track, 1.0)
+    .filter(at => footprint.reach(at) <= 1.0)
+    .map(at => footprint.kept_on_top(at))
 
   // Smoothing can move a cut by 3 mm, and straightening by 4 more.
-  for trail in trails_of(shape, track) {
-    for at in resampled(trail.map(spot => shape.point_at(spot)), 5.0) {
+  for trail in trails_of(footprint, track) {
+    for at in resampled(trail.map(spot => footprint.point_at(spot)), 5.0) {
       expect touched.any(other => distance(at, other) < 7.0)
     }
   }
@@ -64,14 +66,17 @@ test "a drag cuts just what it would if the blade were lifted while it's off the
   after: Drag,
   degrees: u16,
 ) {
+  footprint = Footprint(shape)
   share = each(1.001, 1.2)
   away = turned(point(share, 0.0), F64(degrees).to_radians())
-    * point(shape.half_width, shape.half_height)
+    * point(footprint.half_width, footprint.half_height)
   (first, second) = (track_of(before) + [away], [away] + track_of(after))
-  expect trails_of(shape, first + second[1..]) == trails_of(shape, first) + trails_of(shape, second)
+  expect trails_of(footprint, first + second[1..])
+    == trails_of(footprint, first) + trails_of(footprint, second)
 }
 
 test "a drag that stays on the loaf is never split" (shape: Shape, drag: Drag) {
-  track = track_of(drag).map(at => at * min(1.0, 0.999 / shape.reach(at)))
-  expect trails_of(shape, track).size <= 1
+  footprint = Footprint(shape)
+  track = track_of(drag).map(at => at * min(1.0, 0.999 / footprint.reach(at)))
+  expect trails_of(footprint, track).size <= 1
 }

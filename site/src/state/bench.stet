@@ -5,6 +5,7 @@ import extra/undo
 import widgets/toasts
 import ../scoring/cuts { cuts_of }
 import ../scoring/design { Design, Proof, Shape, Stroke, Style }
+import ../scoring/footprint { footprint_of }
 import ../scoring/limits { Fitting, check_fit, read_design }
 import ../scoring/patterns { Pattern, is_own_work }
 import ./baking { OutOfOven }
@@ -30,6 +31,7 @@ pub var selected: Int? = none
 var is_step_open = false
 
 pub live design = @saved.value
+pub live footprint = footprint_of(@design)
 pub live cuts = cuts_of(@design)
 
 pub live style = if @selected is some(index) and @design.strokes.get(index) is some(stroke) {

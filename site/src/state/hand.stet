@@ -22,11 +22,11 @@ pub live pending = pending_cuts()
 
 fn pending_cuts() -> List<Cut> {
   held = @gesture else return []
-  cuts_of(Design { shape: bench.design.shape, strokes: strokes_of(held) })
+  cuts_of(Design { ..bench.design, strokes: strokes_of(held) })
 }
 
 fn strokes_of(held: Gesture) -> List<Stroke> {
-  trails_of(bench.design.shape, held.track).map(trail => Stroke { trail, style: bench.next_style })
+  trails_of(bench.footprint, held.track).map(trail => Stroke { trail, style: bench.next_style })
 }
 
 pub fn press(holder: Int, at: Point) {
@@ -60,7 +60,7 @@ pub fn drop(holder: Int) {
 
 // The cut runs straight to the blade from its last bend. `bends` leaves one where the blade was.
 pub fn nudge(by: Point, bends: Bool) {
-  at = bench.design.shape.kept_on_top((@aim else Point.zero()) + by)
+  at = bench.footprint.kept_on_top((@aim else Point.zero()) + by)
   @aim = at
   if edit @gesture is some(held) and held.holder == keyboard {
     if not bends and held.track.size > 1 { _ = held.track.pop() }

@@ -1,6 +1,6 @@
 // The cutting guide, which is all that's printed.
 import icons { Icon }
-import ../scoring/design { Shape }
+import ../scoring/footprint { Footprint }
 import ../scoring/guide { Step }
 import ../scoring/labels { labels_of }
 import ../state/bench
@@ -20,7 +20,7 @@ pub view GuideSheet() {
       </button>
     </header>
     <figure>
-      <Diagram shape={bench.design.shape} steps={@steps}/>
+      <Diagram footprint={bench.footprint} steps={@steps}/>
       <figcaption>
         "Flour the loaf and read it as a clock, with 12 on the far side. Distances are from its center, seen from above. Cut the way that each arrow points. A dark number is a line that you drew, and the light ones after it are its repeats. A dotted line joins a crowded number to its cut."
       </figcaption>
@@ -46,11 +46,11 @@ view Instruction(step: Step) {
 }
 
 // The diagram counts in millimeters. Deeper cuts have thicker lines.
-view Diagram(shape: Shape, steps: [Step]) {
+view Diagram(footprint: Footprint, steps: [Step]) {
   live radius = if steps.size > 12 { 2.9 } else { 4.5 }
-  live labels = labels_of(shape, steps.map(step => step.cut), @radius)
+  live labels = labels_of(footprint, steps.map(step => step.cut), @radius)
 
-  (right, bottom) = (shape.half_width + 12.0, shape.half_height + 12.0)
+  (right, bottom) = (footprint.half_width + 12.0, footprint.half_height + 12.0)
 
   <svg
     viewBox="{-right} {-bottom} {2.0 * right} {2.0 * bottom}"
@@ -70,10 +70,10 @@ view Diagram(shape: Shape, steps: [Step]) {
         <path d="M 0 0 L 4 2 L 0 4 Z"/>
       </marker>
     </defs>
-    <ellipse rx={shape.half_width} ry={shape.half_height}/>
+    <ellipse rx={footprint.half_width} ry={footprint.half_height}/>
     <path
       class="axes"
-      d="M {-shape.half_width} 0 H {shape.half_width} M 0 {-shape.half_height} V {shape.half_height}"
+      d="M {-footprint.half_width} 0 H {footprint.half_width} M 0 {-footprint.half_height} V {footprint.half_height}"
     />
     <g class="hours">
       <text y={6.0 - bottom}>"12"</text>

@@ -2,6 +2,7 @@
 import icons { Icon }
 import ../scoring/cuts { cuts_of }
 import ../scoring/design { Design }
+import ../scoring/footprint { footprint_of }
 import ../scoring/patterns { Pattern }
 import ../state/bench
 import ./svg { svg_points }
@@ -26,10 +27,11 @@ pub view PatternShelf() {
 }
 
 view Sketch(design: Design) {
-  reach = design.shape.half_width
+  footprint = footprint_of(design)
+  reach = footprint.half_width
 
   <svg viewBox="{-reach} {-reach} {2.0 * reach} {2.0 * reach}" aria-hidden="true">
-    <ellipse rx={reach} ry={design.shape.half_height}/>
+    <ellipse rx={reach} ry={footprint.half_height}/>
     for i, cut in cuts_of(design) key i {
       <polyline points={svg_points(cut.path)} stroke-width={cut.blade.depth}/>
     }

@@ -39,9 +39,9 @@ task paint_board {
 }
 
 task paint_dough {
-  restart on bench.design.shape
+  restart on bench.footprint
 
-  for frame in [rough, sharp] { @dough = await paint(Loaf.raw(bench.design.shape), frame) }
+  for frame in [rough, sharp] { @dough = await paint(Loaf.raw(bench.footprint), frame) }
 }
 
 fn paint_still(frame: Frame) {
