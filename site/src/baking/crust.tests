@@ -1,14 +1,14 @@
 import math
 import random
 import ../scoring/cuts { cuts_of }
-import ../scoring/design { Design, Shape, Stroke, Style }
+import ../scoring/design { Design, Shape, Sizes, Stroke, Style }
 import ../scoring/samples { across, line, through, usual_oval, usual_round }
 import ./opening { Opening }
 
 // How wide each cut is along its length after a usual rise, if the crust holds.
 fn profiles(strokes: [Stroke], shape: Shape = :round) -> List<List<F64>> {
   cuts = cuts_of(Design { shape, strokes })
-  crust = Crust.scored(Footprint(shape), cuts)
+  crust = Crust.scored(Footprint(shape, Sizes {}), cuts)
   List.filled_by(cuts.size, i => {
     sections = Opening.of_cut(crust, i, cuts[i].path).sections
     tension = crust.tension(1.0)

@@ -1,4 +1,4 @@
-import ./design { Shape }
+import ./design { Shape, Sizes }
 import ./geometry { distance }
 import ./samples { across, line }
 
@@ -39,10 +39,10 @@ test "grains that would miss the loaf are left out" {
   expect cuts.size == 5
 }
 
-test "no grain, edge or vein leaves the loaf" (shape: Shape, stroke: Stroke) {
-  for cut in cuts_of(Design { shape, strokes: [stroke] }) {
+test "no grain, edge or vein leaves the loaf" (shape: Shape, sizes: Sizes, stroke: Stroke) {
+  for cut in cuts_of(Design { shape, sizes, strokes: [stroke] }) {
     if cut.part is :line | :stem { continue }
-    expect cut.path.all(at => Footprint(shape).reach(at) < 0.921)
+    expect cut.path.all(at => Footprint(shape, sizes).reach(at) < 0.921)
   }
 }
 

@@ -7,9 +7,51 @@ pub type Pairs = Int where 2 <= it <= 10
 pub type Copies = Int where 1 <= it <= 8
 pub type Thousandths = Int where -1000 <= it <= 1000
 
-pub table Shape | label: Str | half_width: F64 | half_height: F64 {
-  round         | "Round"    | 100.0           | 100.0
-  oval          | "Oval"     | 130.0           | 80.0
+pub table Shape | label: Str {
+  round         | "Round"
+  oval          | "Oval"
+}
+
+pub type Diameter = Int where 12 <= it <= 30
+pub type Length = Int where 20 <= it <= 36
+pub type Width = Int where 10 <= it <= 20
+
+// The round's size and the oval's, in centimeters. The defaults are the usual loaves.
+pub data Sizes { diameter: Diameter = 20, length: Length = 26, width: Width = 16 }
+
+// A loaf's centimeters from left to right, and from its far side to its near one.
+pub fn Sizes.of_loaf(self, shape: Shape) -> (Int, Int) {
+  if shape == :round { (@diameter, @diameter) } else { (@length, @width) }
+}
+
+pub table Dimension | label: Str | shape: Shape | least: Int | most: Int {
+  diameter          | "Diameter" | :round       | 12         | 30
+  length            | "Length"   | :oval        | 20         | 36
+  width             | "Width"    | :oval        | 10         | 20
+}
+
+pub fn Sizes.get(self, dimension: Dimension) -> Int {
+  match dimension {
+    :diameter => @diameter
+    :length => @length
+    :width => @width
+  }
+}
+
+// Returns none if that's out of range.
+pub fn Sizes.changed(self, dimension: Dimension, centimeters: Int) -> Sizes? {
+  claim (result is not none) == (dimension.least <= centimeters <= dimension.most)
+  claim if result is some(sizes) {
+    every other: Dimension {
+      sizes.get(other) == (if other == dimension { centimeters } else { @get(other) })
+    }
+  }
+
+  match dimension {
+    :diameter => Sizes { ..self, diameter: try Diameter.of(centimeters) }
+    :length => Sizes { ..self, length: try Length.of(centimeters) }
+    :width => Sizes { ..self, width: try Width.of(centimeters) }
+  }
 }
 
 // Dough that has proofed for longer has less rise left for the oven.
@@ -52,7 +94,7 @@ pub fn Style.choose(edit self, motif: Motif) {
   @motif = motif
 }
 
-// A place as a share of the loaf's half width and half height, so that a design fits either shape.
+// A place as a share of the loaf's half width and half height, so that a design fits any loaf.
 pub data Spot { x: Thousandths, y: Thousandths }
 
 pub type Trail = List<Spot> where it.size >= 2
@@ -61,7 +103,12 @@ pub type Trail = List<Spot> where it.size >= 2
 pub data Stroke { trail: Trail, style: Style = Style {} }
 
 // The strokes are in the order in which they were made.
-pub data Design { shape: Shape = :round, proofing: Proof = :ready, strokes: List<Stroke> = [] }
+pub data Design {
+  shape: Shape = :round,
+  sizes: Sizes = Sizes {},
+  proofing: Proof = :ready,
+  strokes: List<Stroke> = [],
+}
 
 pub Design is Json
 
@@ -87,4 +134,23 @@ pub fn Design.restyle(edit self, index: Int, style: Style) {
   }
 
   @strokes[index].style = style
+}
+
+// Returns none if that's out of range. The strokes are shares of the loaf, so they stretch with it.
+pub fn Design.resized(self, dimension: Dimension, centimeters: Int) -> Design? {
+  claim (result is not none) == (dimension.least <= centimeters <= dimension.most)
+  claim if result is some(design) {
+    design.sizes.get(dimension) == centimeters
+      and identical(design, Design { ..self, sizes: design.sizes })
+  }
+
+  Design { ..self, sizes: try @sizes.changed(dimension, centimeters) }
+}
+
+// Changing a size back gives exactly the design that the baker had.
+pub proof fn resizing_loses_nothing(design: Design, dimension: Dimension, centimeters: Int) {
+  claim if design.resized(dimension, centimeters) is some(resized) {
+    resized.resized(dimension, design.sizes.get(dimension)) is some(back)
+      and identical(back, design)
+  }
 }

@@ -1,15 +1,16 @@
 // The ellipse that a loaf covers, seen from above, and where on it a cut can go.
-import ./design { Design, Shape, Spot, Thousandths }
+import ./design { Design, Shape, Sizes, Spot, Thousandths }
 import ./geometry { Point, point }
 
 // In millimeters.
 pub data Footprint { half_width: F64, half_height: F64 }
 
-pub fn Footprint.new(shape: Shape) -> Footprint {
-  Footprint { half_width: shape.half_width, half_height: shape.half_height }
+pub fn Footprint.new(shape: Shape, sizes: Sizes) -> Footprint {
+  (across, down) = sizes.of_loaf(shape)
+  Footprint { half_width: 5.0 * F64(across), half_height: 5.0 * F64(down) }
 }
 
-pub fn footprint_of(design: Design) -> Footprint { Footprint(design.shape) }
+pub fn footprint_of(design: Design) -> Footprint { Footprint(design.shape, design.sizes) }
 
 // Past this share of the way to the edge, the loaf's side is too steep to score.
 pub const scoring_reach = 0.92

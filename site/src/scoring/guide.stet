@@ -1,7 +1,7 @@
 // The cutting guide, which numbers the cuts and says in kitchen terms how to make each.
 import math { tau }
 import ./cuts { Cut, cuts_of }
-import ./design { Design, Shape, Style }
+import ./design { Design, Style }
 import ./geometry { Point, distance_to_path, heading_along, left_of, length, point_along, swings }
 
 // A cut that strays this many millimeters from straight is curved. It's a hair under 3, so that
@@ -32,11 +32,12 @@ pub fn numbers_of(cuts: [Cut], stroke: Int) -> Text {
 }
 
 pub fn summary(design: Design, cut_count: Int) -> Text {
-  "{loaf_size(design.shape)} · Proof: {design.proofing.label} · {cut_count.with_noun("cut", "cuts")}"
+  "{loaf_size(design)} · Proof: {design.proofing.label} · {cut_count.with_noun("cut", "cuts")}"
 }
 
-fn loaf_size(shape: Shape) -> Text {
-  "{shape.label} loaf, {(shape.half_width / 5.0).to_fixed(0)} × {(shape.half_height / 5.0).to_fixed(0)} cm"
+fn loaf_size(design: Design) -> Text {
+  (across, down) = design.sizes.of_loaf(design.shape)
+  "{design.shape.label} loaf, {across} × {down} cm"
 }
 
 pub fn motif_name(style: Style) -> Text {

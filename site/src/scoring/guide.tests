@@ -1,5 +1,5 @@
 import ./footprint { Footprint }
-import ./design { Blade, Shape, Side, Spot, Stroke }
+import ./design { Blade, Shape, Side, Sizes, Spot, Stroke }
 import ./geometry { point }
 import ./samples { across, line, through }
 
@@ -50,11 +50,16 @@ test "the same line drawn twice is two steps" {
   expect steps(Design { strokes: [across(0), across(0)] }).map(step => step.number) == [1, 2]
 }
 
-test "each drawn line keeps its own path and blade" (shape: Shape, first: Stroke, second: Stroke) {
-  drawn = steps(Design { shape, strokes: [first, second] }).filter(step => step.cut.is_drawn)
+test "each drawn line keeps its own path and blade" (
+  shape: Shape,
+  sizes: Sizes,
+  first: Stroke,
+  second: Stroke,
+) {
+  drawn = steps(Design { shape, sizes, strokes: [first, second] }).filter(step => step.cut.is_drawn)
   expect drawn.map(step => step.cut.blade) == [first.style.blade, second.style.blade]
-  expect drawn[0].cut.path.map(at => Footprint(shape).spot_at(at)) == first.trail
-  expect drawn[1].cut.path.map(at => Footprint(shape).spot_at(at)) == second.trail
+  expect drawn[0].cut.path.map(at => Footprint(shape, sizes).spot_at(at)) == first.trail
+  expect drawn[1].cut.path.map(at => Footprint(shape, sizes).spot_at(at)) == second.trail
 }
 
 // In tenths of a millimeter, as spots are on a round loaf.
@@ -96,4 +101,18 @@ test "a curve goes through the place halfway along its length, and not through i
   // This one's middle is on the line between its ends, and it's only 0.9% longer than that.
   wave = first_step(through([(-60, 20), (-30, 24), (30, 16), (60, 20)]))
   expect wave.route() == "From 8:30 (6.3 cm out) through 6:00 (2.0 cm out) to 3:30 (6.3 cm out)"
+}
+
+test "a line stretches with the loaf, however short that makes it, and keeps its blade" {
+  tilted = Style { blade: Blade { depth: 7, angle: 40 } }
+  strokes = [line((0, 0), (4, 0), style: tilted), line((0, -50), (0, 50))]
+  (shape, loaf, first, second) = each(
+    (Shape.round, "Round loaf, 12 × 12 cm", "Line, 0.2 cm", "Line, 6.0 cm"),
+    (Shape.oval, "Oval loaf, 36 × 10 cm", "Line, 0.7 cm", "Line, 5.0 cm"),
+  )
+
+  design = Design { shape, sizes: Sizes { diameter: 12, length: 36, width: 10 }, strokes }
+  expect summary(design, 2) == "{loaf} · Proof: Just right · 2 cuts"
+  expect steps(design).map(step => step.title()) == [first, second]
+  expect steps(design)[0].grip() == "7 mm deep, blade at 40°, tip away from you"
 }

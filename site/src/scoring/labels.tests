@@ -1,5 +1,5 @@
 import ./cuts { cuts_of }
-import ./design { Design, Shape, Style }
+import ./design { Design, Shape, Sizes, Style }
 import ./geometry { distance_to_path }
 import ./samples { line, usual_round }
 
@@ -26,8 +26,8 @@ test "a full loaf has room for every number, and each leads to its own cut" {
   )
 
   cuts = cuts_of(Design { shape, strokes })
-  for i, label in labels_of(Footprint(shape), cuts, 2.9) {
-    expect Footprint(shape).reach(label.at) <= 1.0
+  for i, label in labels_of(Footprint(shape, Sizes {}), cuts, 2.9) {
+    expect Footprint(shape, Sizes {}).reach(label.at) <= 1.0
       and distance_to_path(cuts[i].path, label.on_cut) < 0.001
   }
 }

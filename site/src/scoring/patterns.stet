@@ -16,7 +16,7 @@ pub fn Pattern.design(self) -> Design {
   Design { shape: if self == :batard { :oval } else { :round }, strokes: @strokes() }
 }
 
-// A classic is still a classic on another loaf, or with another proof.
+// A classic is still a classic on another loaf, at another size or with another proof.
 pub fn is_own_work(design: Design) -> Bool {
   not design.strokes.is_empty() and Pattern.all.all(pattern => pattern.strokes() != design.strokes)
 }

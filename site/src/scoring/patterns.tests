@@ -1,6 +1,6 @@
 import ./footprint { footprint_of }
 import ../baking/oven
-import ./design { Proof, Shape }
+import ./design { Proof, Shape, Sizes }
 import ./limits { check_fit }
 
 test "each pattern fits its loaf, and bakes without bursting" {
@@ -13,11 +13,12 @@ test "each pattern fits its loaf, and bakes without bursting" {
 
 test "uncut dough and the classics are never the baker's own, on any loaf and at any proof" (
   shape: Shape,
+  sizes: Sizes,
   proofing: Proof,
   pattern: Pattern,
 ) {
-  expect not is_own_work(Design { shape, proofing })
-  expect not is_own_work(Design { shape, proofing, strokes: pattern.strokes() })
+  expect not is_own_work(Design { shape, sizes, proofing })
+  expect not is_own_work(Design { shape, sizes, proofing, strokes: pattern.strokes() })
 }
 
 test "a classic is the baker's own once a cut is added, changed or removed" (

@@ -1,9 +1,9 @@
 // Loaves and strokes for tests. The strokes are placed in millimeters on the usual round loaf.
-import ./design { Angle, Blade, Depth, Spot, Stroke, Style, Trail }
+import ./design { Angle, Blade, Depth, Sizes, Spot, Stroke, Style, Trail }
 import ./footprint { Footprint }
 
-pub const usual_round = Footprint(:round)
-pub const usual_oval = Footprint(:oval)
+pub const usual_round = Footprint(:round, Sizes {})
+pub const usual_oval = Footprint(:oval, Sizes {})
 
 pub fn line(from: (Int, Int), to: (Int, Int), style: Style = Style {}) -> Stroke {
   Stroke {

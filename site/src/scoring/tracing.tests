@@ -1,4 +1,4 @@
-import ./design { Shape, Spot }
+import ./design { Shape, Sizes, Spot }
 import ./geometry { point, turned }
 import ./samples { line, usual_round }
 
@@ -43,9 +43,10 @@ fn track_of(drag: [(i8, i8)]) -> List<Point> { drag.map(((x, y)) => point(F64(x)
 
 test "every part of a cut is by a place where the hand was over the loaf" (
   shape: Shape,
+  sizes: Sizes,
   drag: Drag,
 ) {
-  footprint = Footprint(shape)
+  footprint = Footprint(shape, sizes)
   track = track_of(drag)
   if track.is_empty() { return }
   touched = resampled(track, 1.0)
@@ -62,11 +63,12 @@ test "every part of a cut is by a place where the hand was over the loaf" (
 
 test "a drag cuts just what it would if the blade were lifted while it's off the loaf" (
   shape: Shape,
+  sizes: Sizes,
   before: Drag,
   after: Drag,
   degrees: u16,
 ) {
-  footprint = Footprint(shape)
+  footprint = Footprint(shape, sizes)
   share = each(1.001, 1.2)
   away = turned(point(share, 0.0), F64(degrees).to_radians())
     * point(footprint.half_width, footprint.half_height)
@@ -75,8 +77,8 @@ test "a drag cuts just what it would if the blade were lifted while it's off the
     == trails_of(footprint, first) + trails_of(footprint, second)
 }
 
-test "a drag that stays on the loaf is never split" (shape: Shape, drag: Drag) {
-  footprint = Footprint(shape)
+test "a drag that stays on the loaf is never split" (shape: Shape, sizes: Sizes, drag: Drag) {
+  footprint = Footprint(shape, sizes)
   track = track_of(drag).map(at => at * min(1.0, 0.999 / footprint.reach(at)))
   expect trails_of(footprint, track).size <= 1
 }

@@ -99,7 +99,7 @@ fn start_over(next: Design) {
 pub fn clear() { start_over(Design { ..@design, strokes: [] }) }
 
 pub fn start_from(pattern: Pattern) {
-  start_over(Design { ..pattern.design(), proofing: @design.proofing })
+  start_over(Design { ..pattern.design(), sizes: @design.sizes, proofing: @design.proofing })
 }
 
 pub fn bring_back() { start_over(@kept.value) }

@@ -110,7 +110,7 @@ test "with no room for a second copy, the baker's design is kept or else stays o
   tab = open_tab("/")
   own = json.encode(Design { strokes: List.filled(20, across(0)) })
   tab.store(:local, "design", own)
-  tab.store(:local, "filler", "x".repeat(quota - own.size - 200))
+  tab.store(:local, "filler", "x".repeat(quota - own.size - json.encode(Design {}).size - 150))
 
   // Uncut dough fits in what's left, but a classic doesn't.
   tab.click("Cross")
