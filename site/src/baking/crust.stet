@@ -1,7 +1,7 @@
 // The crust of one loaf: which of its springs are whole, and how strained they are.
 import math { pi }
 import ../scoring/cuts { Cut }
-import ../scoring/design { Blade }
+import ../scoring/design { Blade, Sizes }
 import ../scoring/footprint { Footprint }
 import ../scoring/geometry { Point, length, swings }
 import ./balance
@@ -21,8 +21,9 @@ const breaking_stretch = 0.72
 // How far a usual rise would stretch a crust that had no cuts, and couldn't tear.
 const usual_stretch = 0.88
 
-// Openings of this many square millimeters, for each unit of tension, take half of the rise.
-const halving_area = 8000.0
+// Openings of this many square millimeters, for each unit of tension, take half of the rise of a
+// loaf that's the usual size.
+const usual_halving_area = 8000.0
 
 // A tear gives as much as a cut of this many millimeters.
 const tear_depth = 8.0
@@ -37,6 +38,7 @@ pub type Link = whole | open(seam: Int, slack: F64)
 
 pub type Crust {
   pub readonly mesh: Mesh,
+  halving_area: F64,
   pub readonly links: List<Link>,
   pub readonly shifts: List<Point>,
   pub readonly cut_crossings: List<List<Crossing>> = [],  // Each cut's, from its start to its end.
@@ -55,10 +57,19 @@ pub fn Crust.scored(footprint: Footprint, cuts: [Cut]) -> Crust {
   mesh = Mesh.over(footprint)
   links = List.filled(mesh.springs.size, Link.whole)
   shifts = List.filled(mesh.nodes.size, Point.zero())
-  var crust = Crust { mesh, links, shifts }
+  var crust = Crust { mesh, halving_area: usual_halving_area * bulk(footprint), links, shifts }
   for cut in cuts { crust.score(cut) }
   crust.settle()
   crust
+}
+
+// How many times as much rise a loaf has as the usual one of its shape. That follows its area, but
+// an oval's length counts for more, or a cut along it would only grow longer and never wider.
+fn bulk(footprint: Footprint) -> F64 {
+  usual = Footprint(footprint.shape, Sizes {})
+  longer = footprint.half_width / usual.half_width
+  area = longer * footprint.half_height / usual.half_height
+  if footprint.shape == :oval { area * longer.sqrt() } else { area }
 }
 
 // A spring is as slack as the deepest pass left it. But where two cuts run together, one of them
@@ -161,7 +172,7 @@ pub fn Crust.tension(self, rise: F64) -> F64 {
     if link is :open(_, _) { opened += @area(spring) }
   }
 
-  rise * usual_stretch / (1.0 + opened / halving_area)
+  rise * usual_stretch / (1.0 + opened / @halving_area)
 }
 
 // The strain on each spring. One that's open already has none.

@@ -3,11 +3,11 @@ import ./design { Design, Shape, Sizes, Spot, Thousandths }
 import ./geometry { Point, point }
 
 // In millimeters.
-pub data Footprint { half_width: F64, half_height: F64 }
+pub data Footprint { shape: Shape, half_width: F64, half_height: F64 }
 
 pub fn Footprint.new(shape: Shape, sizes: Sizes) -> Footprint {
   (across, down) = sizes.of_loaf(shape)
-  Footprint { half_width: 5.0 * F64(across), half_height: 5.0 * F64(down) }
+  Footprint { shape, half_width: 5.0 * F64(across), half_height: 5.0 * F64(down) }
 }
 
 pub fn footprint_of(design: Design) -> Footprint { Footprint(design.shape, design.sizes) }

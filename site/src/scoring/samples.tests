@@ -1,5 +1,5 @@
 // Loaves and strokes for tests. The strokes are placed in millimeters on the usual round loaf.
-import ./design { Angle, Blade, Depth, Sizes, Spot, Stroke, Style, Trail }
+import ./design { Angle, Blade, Depth, Design, Sizes, Spot, Stroke, Style, Trail }
 import ./footprint { Footprint }
 
 pub const usual_round = Footprint(:round, Sizes {})
@@ -21,4 +21,19 @@ pub fn through(places: [(Int, Int)], style: Style = Style {}) -> Stroke {
 // A cut of 12 cm, from left to right.
 pub fn across(y: Int, depth: Depth = 10, angle: Angle = 90) -> Stroke {
   line((-60, y), (60, y), style: Style { blade: Blade { depth, angle } })
+}
+
+// A design on a round of this many centimeters.
+pub fn on_round(design: Design, diameter: Int) -> Design {
+  Design { ..design, shape: :round, sizes: Sizes { diameter } }
+}
+
+pub fn on_oval(design: Design, length: Int, width: Int) -> Design {
+  Design { ..design, shape: :oval, sizes: Sizes { length, width } }
+}
+
+// A design at each size that its shape can have.
+pub fn at_every_size(design: Design) -> List<Design> {
+  if design.shape == :round { return List.filled_by(19, i => on_round(design, 12 + i)) }
+  List.filled_by(17 * 11, i => on_oval(design, 20 + i / 11, 10 + i % 11))
 }
