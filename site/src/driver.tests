@@ -1,5 +1,7 @@
 // Steps for page tests. Places are in millimeters from the middle of the loaf.
-import test_tabs { BrowserTab, TestColor, css, open_tab, wait }
+import json
+import test_tabs { BrowserTab, TestColor, css, open_blank_tab, open_tab, wait }
+import ./scoring/design { Design }
 
 pub fn open_fresh_dough() -> BrowserTab {
   tab = open_tab("/")
@@ -9,9 +11,29 @@ pub fn open_fresh_dough() -> BrowserTab {
   tab
 }
 
+// Opens the page with a design that's already stored.
+pub fn open_design(design: Design) -> BrowserTab {
+  tab = open_blank_tab()
+  tab.store(:local, "design", json.encode(design))
+  tab.resize(1280, 900)
+  tab.visit("/")
+  wait(100ms)
+  tab
+}
+
+pub fn summary(tab: BrowserTab) -> Text { tab.texts(css(".summary"))[0] }
+
+// The board is 324 mm wide, or more in proportion to a loaf that's over 26 × 20 cm.
+fn board_width(tab: BrowserTab) -> F64 {
+  [across, down, ..] =
+    summary(tab).words().list().filter_map(word => word.to_float()) else panic("it gives the size")
+  324.0 * max(1.0, max(across / 26.0, down / 20.0))
+}
+
 fn on_screen(tab: BrowserTab, at: (Int, Int)) -> (F64, F64) {
-  scale = tab.bounding_box(css("#board")).width / 324.0
-  (F64(at.0 + 162) * scale, F64(at.1 + 135) * scale)
+  width = board_width(tab)
+  scale = tab.bounding_box(css("#board")).width / width
+  ((F64(at.0) + width / 2.0) * scale, (F64(at.1) + width * 135.0 / 324.0) * scale)
 }
 
 pub fn point_at(tab: BrowserTab, at: (Int, Int)) {

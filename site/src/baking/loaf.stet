@@ -54,6 +54,13 @@ pub fn moved(at: Point, shift: Point, tension: F64) -> Point {
   at + (at * spread + shift) * tension
 }
 
+// How far the loaf reaches from its middle, to the left or right and up or down.
+pub fn Loaf.extent(self) -> Point {
+  var furthest = Point.zero()
+  for i, radius in @outline { furthest = furthest.max((outward(i) * radius).abs()) }
+  furthest
+}
+
 // A seam that no blade made is a tear.
 fn gash(opening: Opening, tension: F64, cut_by: Blade?) -> Gash {
   ribs =

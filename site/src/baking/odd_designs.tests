@@ -1,12 +1,12 @@
 // Bakes that no careful baker would try.
 import math
 import random
-import ../painting/frame { Frame, board_height, board_width }
+import ../painting/frame { Frame, board_height, board_scale, board_width }
 import ../painting/painter
 import ../scoring/design { Blade, Design, Motif, Shape, Stroke, Style }
 import ../scoring/footprint { Footprint, footprint_of }
 import ../scoring/geometry { Point, distance_to_path, point, turned }
-import ../scoring/samples { line, usual_round }
+import ../scoring/samples { line, on_oval, on_round, usual_round }
 import ../scoring/tracing { trails_of }
 import ./crust { Crust }
 import ./loaf { Loaf }
@@ -28,10 +28,17 @@ fn expect_first_tear_at_burst(bake: Bake) {
   expect distance_to_path(tear.sections.map(section => section.at), burst.at) < 5.0
 }
 
-// The tension falls by half for 8,000 mm² of openings, so it tells how much has really opened.
+// The tension falls by half for 8,000 mm² of openings on a loaf of the usual size, and for more on
+// a bigger one. So it tells how much has really opened.
 fn expect_each_gash_measured_once(bake: Bake) {
   baked = Loaf.at(bake, 40.0)
-  opened = 8000.0 * (0.88 * bake.design.proofing.rise - baked.tension)
+  (across, down) = bake.design.sizes.of_loaf(bake.design.shape)
+  bulk = match bake.design.shape {
+    :round => (F64(across) / 20.0).powi(2)
+    :oval => (F64(across) / 26.0).pow(1.5) * F64(down) / 16.0
+  }
+
+  opened = 8000.0 * bulk * (0.88 * bake.design.proofing.rise - baked.tension)
   measured = math.sum_of(baked.gashes, gash => gash.area)
   expect 0.8 * opened - 1.0 <= measured <= 1.25 * opened + 1.0
 }
@@ -54,8 +61,9 @@ fn expect_sound_bake(design: Design) {
     }
   }
 
-  expect max(baked.outline[0], baked.outline[48]) < board_width / 2.0
-  expect max(baked.outline[24], baked.outline[72]) < board_height / 2.0
+  scale = board_scale(footprint_of(design))
+  expect max(baked.outline[0], baked.outline[48]) < scale * board_width / 2.0
+  expect max(baked.outline[24], baked.outline[72]) < scale * board_height / 2.0
   expect painter.paint_loaf(baked, Frame { columns: 108, rows: 90 }).size == 108 * 90 * 4
 }
 
@@ -139,4 +147,12 @@ test "a saved stroke that goes nowhere bakes soundly" {
     proofing: :tired,
     strokes: [line((5, 5), (5, 5), style: Style { motif })],
   })
+}
+
+test "the smallest, the largest and the slimmest loaves bake soundly, uncut or with 240 deep cuts" {
+  set_time_limit(300s)
+  style = Style { blade: Blade { depth: 15 }, copies: 8 }
+  strokes = List.filled_by(each(0, 30), i => line((-65, 2 * i), (65, 2 * i + 5), style: style))
+  design = Design { strokes }
+  expect_sound_bake(each(on_round(design, 12), on_round(design, 30), on_oval(design, 36, 10)))
 }

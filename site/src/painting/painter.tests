@@ -1,6 +1,8 @@
 import ../baking/oven
-import ../scoring/design { Design }
-import ../scoring/samples { across, through, usual_oval }
+import ../scoring/design { Blade, Design, Shape, Sizes, Style }
+import ../scoring/footprint { Footprint, footprint_of }
+import ../scoring/samples { across, line, on_oval, on_round, through, usual_oval }
+import ./frame { board_scale }
 
 const small = Frame { columns: 324, rows: 270 }
 
@@ -37,4 +39,35 @@ test "a drag that comes back 2 mm off is painted as wide as the crust has parted
 
   // The two passes open by 20 mm each, side by side.
   for y in [-16, 18] { expect is_brown(pixel_at(picture, 0, y)) }
+}
+
+// Only the loaf is opaque, and not its shadow.
+fn expect_whole(footprint: Footprint, loaf: Loaf) {
+  picture = paint_loaf(loaf, small.around(footprint, loaf))
+  expect pixel_at(picture, 0, 0)[3] == 255
+  for x in -162..162 {
+    expect [-135, 134].all(y => pixel_at(picture, x, y)[3] < 255)
+  }
+
+  for y in -135..135 {
+    expect [-162, 161].all(x => pixel_at(picture, x, y)[3] < 255)
+  }
+}
+
+test "a loaf is painted whole, raw and baked, even with the deepest cut at its edge" {
+  set_time_limit(300s)
+  deepest = Style { blade: Blade { depth: 15 } }
+  stroke =
+    each(line((-34, 85), (34, 85), style: deepest), line((85, -34), (85, 34), style: deepest))
+  lively = Design { proofing: :young, strokes: [stroke] }
+  design = each(lively, on_round(lively, 30), on_oval(lively, 26, 20), on_oval(lively, 36, 20))
+  footprint = footprint_of(design)
+  expect_whole(footprint, Loaf.raw(footprint))
+  expect_whole(footprint, Loaf.at(oven.bake(design), 40.0))
+}
+
+// The blade goes by the board's scale, so the dough has to be painted at the same one.
+test "raw dough never needs more than its own board" (shape: Shape, sizes: Sizes) {
+  footprint = Footprint(shape, sizes)
+  expect small.around(footprint, Loaf.raw(footprint)).board_scale == board_scale(footprint)
 }

@@ -3,7 +3,7 @@ import browser
 import widgets/toasts
 import ../baking/oven { Bake, bake_minutes }
 import ../baking/report
-import ../painting/frame { board_height, board_width, sharp }
+import ../painting/frame { board_height, board_scale, board_width, sharp }
 import ../scoring/geometry { Point, point }
 import ../state/baking
 import ../state/bench
@@ -16,6 +16,7 @@ pub view Board() {
   task redraw {
     restart on pictures.board,
       pictures.dough,
+      bench.footprint,
       bench.cuts,
       bench.selected,
       hand.pending,
@@ -87,6 +88,7 @@ fn steer(event: KeyEvent) {
 
 fn position_of(event: PointerEvent) -> Point {
   point((event.x / event.width - 0.5) * board_width, (event.y / event.height - 0.5) * board_height)
+    * board_scale(bench.footprint)
 }
 
 fn draw(pen: CanvasRenderingContext2D) {
@@ -101,15 +103,22 @@ fn draw(pen: CanvasRenderingContext2D) {
   }
 }
 
+// The pictures fill the canvas whatever the loaf's size, but the marks on them are in its own
+// units.
+fn measure_by_loaf(pen: CanvasRenderingContext2D, scale: F64) {
+  pen.scale(1.0 / scale, 1.0 / scale)
+}
+
 fn draw_bake(pen: CanvasRenderingContext2D, bake: Bake, still: Still) {
   lay(pen, still.picture)
   if baking.shows_mesh {
     marks.dim(pen)
-    strain_map.draw(pen, bake, still.minute)
   } else {
     marks.draw_oven_glow(pen, still.minute / bake_minutes)
   }
 
+  measure_by_loaf(pen, still.board_scale)
+  if baking.shows_mesh { strain_map.draw(pen, bake, still.minute) }
   if baking.pointed_out is some(name) {
     marks.draw_highlight(pen, report.paths_of(bake, still.minute, name))
   }
@@ -117,6 +126,7 @@ fn draw_bake(pen: CanvasRenderingContext2D, bake: Bake, still: Still) {
 
 fn draw_dough(pen: CanvasRenderingContext2D) {
   lay(pen, pictures.dough)
+  measure_by_loaf(pen, board_scale(bench.footprint))
   marks.draw_highlight(
     pen,
     bench.cuts.filter(cut => cut.stroke == bench.selected).map(cut => cut.path),

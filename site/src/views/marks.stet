@@ -1,4 +1,5 @@
-// The lines that are drawn over the picture of the loaf. The pen counts in millimeters.
+// The lines that are drawn over the picture of the loaf. The pen counts in millimeters: the loaf's
+// own for a mark on it, and those of the usual board for a wash over the whole picture.
 import browser
 import math { pi, tau }
 import ../painting/frame { board_height, board_width }

@@ -11,7 +11,7 @@ import ../state/bench
 const max_painters = 3
 
 // `serial` counts up as stills are asked for, since they may be finished in another order.
-pub data Still { serial: Int, minute: F64, is_sharp: Bool, picture: OffscreenCanvas }
+pub data Still { serial: Int, minute: F64, is_sharp: Bool, board_scale: F64, picture: OffscreenCanvas }
 
 pub var board: OffscreenCanvas? = none
 pub var dough: OffscreenCanvas? = none
@@ -41,16 +41,18 @@ task paint_board {
 task paint_dough {
   restart on bench.footprint
 
-  for frame in [rough, sharp] { @dough = await paint(Loaf.raw(bench.footprint), frame) }
+  loaf = Loaf.raw(bench.footprint)
+  for frame in [rough, sharp] { @dough = await paint(loaf, frame.around(bench.footprint, loaf)) }
 }
 
 fn paint_still(frame: Frame) {
   @last_serial += 1
   (serial, minute) = (@last_serial, baking.minute)
   loaf = Loaf.at(baking.bake else return, minute)
-  picture = await paint(loaf, frame)
+  fitted = frame.around(bench.footprint, loaf)
+  picture = await paint(loaf, fitted)
   if serial > (@baked?.serial else 0) {
-    @baked = Still { serial, minute, is_sharp: frame == sharp, picture }
+    @baked = Still { serial, minute, is_sharp: frame == sharp, board_scale: fitted.board_scale, picture }
   }
 }
 
