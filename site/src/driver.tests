@@ -1,6 +1,6 @@
 // Steps for page tests. Places are in millimeters from the middle of the loaf.
 import json
-import test_tabs { BrowserTab, TestColor, css, open_blank_tab, open_tab, wait }
+import test_tabs { BoundingBox, BrowserTab, TestColor, css, open_blank_tab, open_tab, wait }
 import ./scoring/design { Design }
 
 pub fn open_fresh_dough() -> BrowserTab {
@@ -95,3 +95,17 @@ pub fn is_brown(tab: BrowserTab, at: (Int, Int)) -> Bool {
 }
 
 pub fn board_label(tab: BrowserTab) -> Text { tab.name_of(css("#board")) }
+
+pub fn expect_apart(circles: [BoundingBox]) {
+  for i, circle in circles {
+    // A box takes in the circle's outline, which may touch another's.
+    for other in circles[..i] {
+      expect (circle.x - other.x).hypot(circle.y - other.y) > 0.95 * circle.width
+    }
+  }
+}
+
+pub fn is_inside(box: BoundingBox, frame: BoundingBox) -> Bool {
+  frame.x <= box.x and box.x + box.width <= frame.x + frame.width
+    and frame.y <= box.y and box.y + box.height <= frame.y + frame.height
+}

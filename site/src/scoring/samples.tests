@@ -37,3 +37,17 @@ pub fn at_every_size(design: Design) -> List<Design> {
   if design.shape == :round { return List.filled_by(19, i => on_round(design, 12 + i)) }
   List.filled_by(17 * 11, i => on_oval(design, 20 + i / 11, 10 + i % 11))
 }
+
+// Ways to make 240 cuts that leave little room for their numbers: all in one place, or in rows and
+// columns whose gaps are too small to use.
+pub fn crowds() -> List<List<Stroke>> {
+  heaps = [line((87, 0), (92, 0)), line((0, -87), (0, -92)), line((0, 0), (4, 0))]
+  heaps.map(stroke => List.filled(240, stroke)) + [6, 8, 11, 16].map(gap => {
+    places = List.filled_by(41 * 41, i => (6 * (i % 41 - 20), gap * (i / 41 - 20)))
+      .filter(((x, y)) => x * x + y * y < 90 * 90)
+    List.filled_by(240, i => {
+      (x, y) = places[i % places.size]
+      line((x, y), (x + 1, y))
+    })
+  })
+}

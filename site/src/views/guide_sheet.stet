@@ -1,8 +1,8 @@
 // The cutting guide, which is all that's printed.
 import icons { Icon }
+import ../scoring/diagram
 import ../scoring/footprint { Footprint }
 import ../scoring/guide { Step }
-import ../scoring/labels { labels_of }
 import ../state/bench
 import ./svg { svg_points }
 
@@ -45,12 +45,12 @@ view Instruction(step: Step) {
   </li>
 }
 
-// The diagram counts in millimeters. Deeper cuts have thicker lines.
+// Deeper cuts have thicker lines.
 view Diagram(footprint: Footprint, steps: [Step]) {
-  live radius = if steps.size > 12 { 2.9 } else { 4.5 }
-  live labels = labels_of(footprint, steps.map(step => step.cut), @radius)
+  live layout = diagram.lay_out(footprint, steps.map(step => step.cut))
 
-  (right, bottom) = (footprint.half_width + 12.0, footprint.half_height + 12.0)
+  (loaf, room) = (@layout.loaf, @layout.room)
+  (right, bottom) = (room.half_width + 12.0, room.half_height + 12.0)
 
   <svg
     viewBox="{-right} {-bottom} {2.0 * right} {2.0 * bottom}"
@@ -70,10 +70,10 @@ view Diagram(footprint: Footprint, steps: [Step]) {
         <path d="M 0 0 L 4 2 L 0 4 Z"/>
       </marker>
     </defs>
-    <ellipse rx={footprint.half_width} ry={footprint.half_height}/>
+    <ellipse rx={loaf.half_width} ry={loaf.half_height}/>
     <path
       class="axes"
-      d="M {-footprint.half_width} 0 H {footprint.half_width} M 0 {-footprint.half_height} V {footprint.half_height}"
+      d="M {-room.half_width} 0 H {room.half_width} M 0 {-room.half_height} V {room.half_height}"
     />
     <g class="hours">
       <text y={6.0 - bottom}>"12"</text>
@@ -81,13 +81,10 @@ view Diagram(footprint: Footprint, steps: [Step]) {
       <text y={bottom - 6.0}>"6"</text>
       <text x={6.0 - right}>"9"</text>
     </g>
-    for step in steps {
-      <polyline
-        points={svg_points(step.cut.path)}
-        stroke-width={0.35 + 0.07 * F64(step.cut.blade.depth)}
-      />
+    for i, cut in @layout.cuts key i {
+      <polyline points={svg_points(cut.path)} stroke-width={0.35 + 0.07 * F64(cut.blade.depth)}/>
     }
-    for i, label in @labels key i {
+    for i, label in @layout.labels key i {
       if label.at != label.on_cut {
         <line x1={label.on_cut.x} y1={label.on_cut.y} x2={label.at.x} y2={label.at.y}/>
       }
@@ -96,10 +93,10 @@ view Diagram(footprint: Footprint, steps: [Step]) {
       <g
         class="label"
         class.drawn={step.cut.is_drawn}
-        transform="translate({svg_points([@labels[i].at])})"
+        transform="translate({svg_points([@layout.labels[i].at])})"
       >
-        <circle r={@radius}/>
-        <text font-size={@radius * (if step.number < 100 { 1.3 } else { 1.0 })}>
+        <circle r={@layout.radius}/>
+        <text font-size={@layout.radius * (if step.number < 100 { 1.3 } else { 1.0 })}>
           {step.number}
         </text>
       </g>

@@ -1,5 +1,7 @@
 import test_tabs { BrowserTab, css, open_tab }
-import ../driver { cut, open_fresh_dough }
+import ../driver { cut, expect_apart, is_inside, open_design, open_fresh_dough }
+import ../scoring/design { Design }
+import ../scoring/samples { crowds, on_oval, on_round }
 
 with test_tabs
 
@@ -34,12 +36,24 @@ test "no number in a classic's diagram hides another" {
     circles = tab.bounding_boxes(css("#guide .label circle"))
     expect circles.size == tab.count(css("#guide li"))
     if pattern == "Window" { expect tab.count(css("#guide line")) >= 4 }
-    for i, circle in circles {
-      // A box takes in the circle's outline, which may touch another's.
-      for other in circles[..i] {
-        expect (circle.x - other.x).hypot(circle.y - other.y) > 0.95 * circle.width
-      }
-    }
+    expect_apart(circles)
+  }
+}
+
+test "all 240 numbers can be read in the diagram, whatever the loaf's size" {
+  set_time_limit(120s)
+  full = Design { strokes: crowds()[2] }
+  tab = open_design(each(on_round(full, 12), on_oval(full, 20, 10), on_oval(full, 36, 10)))
+  circles = tab.bounding_boxes(css("#guide .label circle"))
+  expect circles.size == 240
+  expect_apart(circles)
+
+  // They're 12 pixels across on the usual oval.
+  frame = tab.bounding_box(css("#guide figure svg"))
+  hours = tab.bounding_boxes(css("#guide .hours text"))
+  for circle in circles {
+    expect circle.width > 11.5 and is_inside(circle, frame)
+    expect not hours.any(hour => hour.overlaps(circle))
   }
 }
 

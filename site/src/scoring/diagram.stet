@@ -1,0 +1,39 @@
+// Lays out the guide's diagram. It's shown about as large for any loaf, so it counts in units of
+// its own, which are millimeters on a loaf of the usual size.
+import math { pi }
+import ./cuts { Cut }
+import ./footprint { Footprint }
+import ./labels { Label, labels_of }
+
+// Numbers are placed one by one, with gaps, so each needs this many times its radius squared.
+const area_of_a_number = 15.0
+
+// The numbers are within `room`. That's the loaf, unless it's too slim to hold them all.
+pub data Layout {
+  loaf: Footprint,
+  room: Footprint,
+  cuts: List<Cut>,
+  radius: F64,
+  labels: List<Label>,
+}
+
+pub fn lay_out(footprint: Footprint, real_cuts: [Cut]) -> Layout {
+  // A round is drawn as large as the usual one, and an oval no longer than the usual one.
+  unit = if footprint.shape == :round {
+    footprint.half_width / 100.0
+  } else {
+    max(footprint.half_width / 130.0, 1.0)
+  }
+
+  cuts = real_cuts.map(cut => Cut { ..cut, path: cut.path.map(at => at / unit) })
+  loaf = Footprint {
+    ..footprint,
+    half_width: footprint.half_width / unit,
+    half_height: footprint.half_height / unit,
+  }
+
+  radius = if cuts.size > 12 { 2.9 } else { 4.5 }
+  needed = F64(cuts.size) * area_of_a_number * radius * radius
+  room = Footprint { ..loaf, half_height: max(loaf.half_height, needed / (pi * loaf.half_width)) }
+  Layout { loaf, room, cuts, radius, labels: labels_of(room, cuts, radius) }
+}
