@@ -92,6 +92,7 @@ h1, h2 { font-family: var(--font-heading); font-weight: 500; letter-spacing: 0 }
   .segmented { grid-column: 2 / -1; display: flex; width: 100% }
   .segmented button { flex: 1 1 auto }
   [aria-pressed="true"] { color: var(--gold) }
+  &.size { grid-template-columns: minmax(3.6rem, auto) 5rem 1fr }
 }
 
 .verdict {

@@ -109,3 +109,10 @@ pub fn is_inside(box: BoundingBox, frame: BoundingBox) -> Bool {
   frame.x <= box.x and box.x + box.width <= frame.x + frame.width
     and frame.y <= box.y and box.y + box.height <= frame.y + frame.height
 }
+
+pub fn set_size(tab: BrowserTab, dimension: Str, entry: Str) {
+  tab.type(dimension, entry)
+  tab.press("enter")
+}
+
+pub fn titles(tab: BrowserTab) -> List<Text> { tab.texts(css("#guide strong")) }

@@ -30,6 +30,8 @@ pub table Dimension | label: Str | shape: Shape | least: Int | most: Int {
   width             | "Width"    | :oval        | 10         | 20
 }
 
+pub fn Dimension.range(self) -> Text { "{@least} to {@most} cm" }
+
 pub fn Sizes.get(self, dimension: Dimension) -> Int {
   match dimension {
     :diameter => @diameter

@@ -4,7 +4,7 @@ import storage
 import extra/undo
 import widgets/toasts
 import ../scoring/cuts { cuts_of }
-import ../scoring/design { Design, Proof, Shape, Stroke, Style }
+import ../scoring/design { Design, Dimension, Proof, Shape, Stroke, Style }
 import ../scoring/footprint { footprint_of }
 import ../scoring/limits { Fitting, check_fit, read_design }
 import ../scoring/patterns { Pattern, is_own_work }
@@ -105,6 +105,14 @@ pub fn start_from(pattern: Pattern) {
 pub fn bring_back() { start_over(@kept.value) }
 
 pub fn set_shape(shape: Shape) { change(it => it.shape = shape) }
+
+pub fn resize(dimension: Dimension, entry: Str) {
+  if entry.trim().to_int() is some(size) and @design.resized(dimension, size) is some(resized) {
+    change(it => it = resized)
+  } else {
+    toasts.show("{dimension.label} has to be a whole number from {dimension.range()}.")
+  }
+}
 
 pub fn set_proofing(proofing: Proof) { change(it => it.proofing = proofing) }
 

@@ -1,14 +1,12 @@
 import json
-import test_tabs { BrowserTab, css, open_tab }
-import ../driver { bake_at_once, cut, open_fresh_dough }
+import test_tabs { css, open_tab }
+import ../driver { bake_at_once, cut, open_fresh_dough, titles }
 import ../scoring/design { Design }
 import ../scoring/samples { across, line }
 
 with test_tabs
 
 const bring_back = "Bring back my design"
-
-fn titles(tab: BrowserTab) -> List<Text> { tab.texts(css("#guide strong")) }
 
 test "the baker's design outlasts the classics and a reload, with its loaf and proof" {
   set_time_limit(120s)

@@ -1,9 +1,9 @@
-// The page against a plain model of the whole design: its cuts, its loaf and its proof, and
-// the design that's kept.
+// The page against a plain model of the whole design: its cuts, its loaf, its sizes and its
+// proof, and the design that's kept.
 import random
 import test_tabs { BrowserTab, css, open_tab }
-import ../driver { bake_at_once, cut }
-import ../scoring/design { Design, Proof, Shape }
+import ../driver { bake_at_once, cut, set_size }
+import ../scoring/design { Design, Proof, Shape, Sizes }
 import ../scoring/guide
 import ../scoring/patterns { Pattern }
 import ../scoring/samples { line }
@@ -41,15 +41,32 @@ fn Model.forget(edit self) {
 
 fn Model.guide(self) -> List<Text> {
   titles = guide.steps(@board).map(step => step.title())
-  loaf = if @board.shape == :round { "Round loaf, 20 × 20 cm" } else { "Oval loaf, 26 × 16 cm" }
+  sizes = @board.sizes
+  loaf = match @board.shape {
+    :round => "Round loaf, {sizes.diameter} × {sizes.diameter} cm"
+    :oval => "Oval loaf, {sizes.length} × {sizes.width} cm"
+  }
+
   ["{loaf} · Proof: {@board.proofing.label} · {titles.size.with_noun("cut", "cuts")}"] + titles
 }
 
-type Move = draw | classic | fresh | bring_back | shape | proofing | undo | redo | reload | bake
+type Move =
+  | draw
+  | classic
+  | fresh
+  | bring_back
+  | shape
+  | size
+  | proofing
+  | undo
+  | redo
+  | reload
+  | bake
 
 const moves: List<Move> = [
   :draw, :draw, :draw, :draw, :classic, :classic, :classic, :fresh, :fresh, :bring_back,
-  :bring_back, :bring_back, :shape, :proofing, :proofing, :undo, :undo, :redo, :reload, :bake,
+  :bring_back, :bring_back, :shape, :size, :size, :size, :proofing, :proofing, :undo, :undo, :redo,
+  :reload, :bake,
 ]
 
 fn make(move: Move, pick: Int, tab: BrowserTab, edit model: Model) {
@@ -57,7 +74,8 @@ fn make(move: Move, pick: Int, tab: BrowserTab, edit model: Model) {
   match move {
     :draw => {
       tenths = 2 + pick % 7
-      half_length = tenths * (if board.shape == :round { 10 } else { 13 })
+      half_length =
+        tenths * (if board.shape == :round { board.sizes.diameter } else { board.sizes.length }) / 2
       cut(tab, (-half_length, 0), (half_length, 0))
       stroke = line((-10 * tenths, 0), (10 * tenths, 0))
       model.put(Design { ..board, strokes: board.strokes + [stroke] })
@@ -65,7 +83,7 @@ fn make(move: Move, pick: Int, tab: BrowserTab, edit model: Model) {
     :classic => {
       pattern = Pattern.all[pick % Pattern.all.size]
       tab.click(pattern.label)
-      model.start_over(Design { ..pattern.design(), proofing: board.proofing })
+      model.start_over(Design { ..pattern.design(), sizes: board.sizes, proofing: board.proofing })
     }
     :fresh => if not board.strokes.is_empty() {
       tab.click("Fresh dough")
@@ -79,6 +97,20 @@ fn make(move: Move, pick: Int, tab: BrowserTab, edit model: Model) {
       shape = Shape.all.first_where(other => other != board.shape) else panic("there are two")
       tab.click(shape.label)
       model.put(Design { ..board, shape })
+    }
+    :size => {
+      // These are even, so that a line's ends are at whole millimeters.
+      (diameter, length, width) = (12 + 2 * (pick % 10), 20 + 2 * (pick % 9), 10 + pick % 11)
+      (label, entry, sizes) = if board.shape == :round {
+        ("Diameter", diameter, Sizes { ..board.sizes, diameter })
+      } else if pick % 2 == 0 {
+        ("Length", length, Sizes { ..board.sizes, length })
+      } else {
+        ("Width", width, Sizes { ..board.sizes, width })
+      }
+
+      set_size(tab, label, "{entry}")
+      model.put(Design { ..board, sizes })
     }
     :proofing => {
       proofing = Proof.all.filter(other => other != board.proofing)[pick % 2]

@@ -1,5 +1,5 @@
 // The controls for the blade, the repeats and the dough.
-import ../scoring/design { Angle, Blade, Copies, Depth, Motif, Pairs, Proof, Shape, Side }
+import ../scoring/design { Angle, Blade, Copies, Depth, Dimension, Motif, Pairs, Proof, Shape, Side }
 import ../scoring/guide
 import ../state/bench
 import ./blade_picture { BladePicture }
@@ -27,6 +27,9 @@ pub view ScoringPanel() {
         </button>
       }
     </Choices>
+    for dimension in Dimension.all {
+      if dimension.shape == bench.design.shape { <SizeField dimension={dimension}/> }
+    }
     <Choices label="Proof">
       for proofing in Proof.all {
         <button
@@ -118,6 +121,23 @@ view Slider(label: Str, unit: Str, low: Int, high: Int, amount: Int, on.slide: I
       on.input={on.slide(value)}
     />
     <output>"{amount}{unit}"</output>
+  </div>
+}
+
+// An entry is taken once it's finished, since "125" would otherwise pass through 12. It's read as
+// text, so that whatever is refused gets the same advice.
+view SizeField(dimension: Dimension) {
+  <div class="control size">
+    <span>{dimension.label}</span>
+    <input
+      type="number"
+      aria-label={dimension.label}
+      min={dimension.least}
+      max={dimension.most}
+      value="{bench.design.sizes.get(dimension)}"
+      on.change={bench.resize(dimension, value)}
+    />
+    <span>{dimension.range()}</span>
   </div>
 }
 

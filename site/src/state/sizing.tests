@@ -1,0 +1,130 @@
+import json
+import test_tabs { css, open_blank_tab, open_tab }
+import ../driver { cut, open_design, open_fresh_dough, set_size, summary, tap, titles }
+import ../scoring/design { Design, Style }
+import ../scoring/samples { line, on_round }
+
+with test_tabs
+
+const bring_back = "Bring back my design"
+
+test "a new diameter stretches the cuts, as one step for Undo, and no other entry does anything" {
+  set_time_limit(120s)
+  tab = open_fresh_dough()
+  cut(tab, (-60, 0), (60, 0))
+  advice = "Diameter has to be a whole number from 12 to 30 cm."
+  for entry in ["25", "11", "31", "22.5", "", "125", "-20"] {
+    set_size(tab, "Diameter", entry)
+    expect tab.is_visible(advice) == (entry != "25") and tab.value("Diameter") == "25"
+    expect tab.texts(css(".summary, #guide strong, .grip, .route")) == [
+      "Round loaf, 25 × 25 cm · Proof: Just right · 1 cut",
+      "Line, 15.0 cm",
+      "10 mm deep, blade upright",
+      "From 9:00 (7.5 cm out) to 3:00 (7.5 cm out)",
+    ]
+  }
+
+  tab.click("Undo")
+  expect summary(tab).starts_with("Round loaf, 20 × 20 cm") and titles(tab) == ["Line, 12.0 cm"]
+  expect tab.value("Diameter") == "20"
+}
+
+test "each shape has its own size, which the classics and a reload leave alone" {
+  set_time_limit(120s)
+  tab = open_tab("/")
+  expect tab.texts(css(".size span")) == ["Diameter", "12 to 30 cm"]
+  set_size(tab, "Diameter", "16")
+  tab.click("Bâtard")
+  expect summary(tab).starts_with("Oval loaf, 26 × 16 cm")
+  expect tab.texts(css(".size span")) == ["Length", "20 to 36 cm", "Width", "10 to 20 cm"]
+
+  // Leaving a field enters it too.
+  tab.type("Length", "30")
+  tab.type("Width", "14")
+  tab.click("Cross")
+  expect summary(tab).starts_with("Round loaf, 16 × 16 cm") and titles(tab)[0] == "Line, 13.1 cm"
+  expect tab.texts(css(".route"))[0] == "From 12:00 (6.6 cm out) to 6:00 (6.6 cm out)"
+  expect not tab.is_visible(bring_back)
+  tab.reload()
+  tab.click("Oval")
+  expect summary(tab).starts_with("Oval loaf, 30 × 14 cm")
+  expect titles(tab)[..2] == ["Line, 11.5 cm", "Line, 24.6 cm"]
+}
+
+test "a size that would regrow a wheat ear past 240 cuts is refused" {
+  set_time_limit(120s)
+
+  // Only on a bigger loaf is there room for the last two grains.
+  wheat = line((0, 50), (0, -88), style: Style { motif: :wheat, pairs: 2 })
+  strokes = List.filled(237, line((-20, 70), (20, 70))) + [wheat]
+  tab = open_design(on_round(Design { strokes }, 12))
+  full = "Round loaf, 12 × 12 cm · Proof: Just right · 240 cuts"
+  expect summary(tab) == full
+  set_size(tab, "Diameter", "30")
+  expect tab.is_visible("A loaf has room for 240 cuts. Remove some, or use fewer repeats.")
+  expect summary(tab) == full and tab.value("Diameter") == "12" and tab.is_disabled("Undo")
+}
+
+test "a full loaf loses no line by shrinking, and reads just as it did once it's back" {
+  set_time_limit(120s)
+  tab = open_design(on_round(Design {}, 30))
+  cut(tab, (0, 0), (6, 0))
+  drawn = json.try_decode<Design>(tab.stored(:local, "design") else "") else panic("it's stored")
+  more = List.filled_by(239, i => line((i % 100 - 50, i / 4 - 30), (i % 100 - 45, i / 4 - 30)))
+  tab.store(:local, "design", json.encode(Design { ..drawn, strokes: drawn.strokes + more }))
+  (stored, guide) = (tab.stored(:local, "design"), tab.texts(css(".summary, #guide li")))
+
+  set_size(tab, "Diameter", "12")
+  expect titles(tab).size == 240 and titles(tab)[0] == "Line, 0.2 cm"
+  tab.click("Oval")
+  for (dimension, entry) in [("Length", "20"), ("Width", "10"), ("Length", "26"), ("Width", "16")] {
+    set_size(tab, dimension, entry)
+    expect titles(tab).size == 240
+  }
+
+  tab.click("Round")
+  set_size(tab, "Diameter", "30")
+  expect tab.stored(:local, "design") == stored and tab.texts(css(".summary, #guide li")) == guide
+}
+
+test "designs that were stored before there were sizes open at the usual ones" {
+  set_time_limit(120s)
+  stroke = `{"trail":[{"x":-500,"y":0},{"x":500,"y":0}],"style":{"blade":{"depth":10,"angle":90,"flap":"left"},"motif":"line","pairs":5,"copies":1}}`
+  tab = open_blank_tab()
+  for (key, shape) in [("design", "round"), ("kept", "oval")] {
+    tab.store(
+      :local,
+      key,
+      `{"shape":"` + shape + `","proofing":"ready","strokes":[` + stroke + "]\}",
+    )
+  }
+
+  tab.visit("/")
+  expect summary(tab).starts_with("Round loaf, 20 × 20 cm") and titles(tab) == ["Line, 10.0 cm"]
+  set_size(tab, "Diameter", "14")
+  tab.click(bring_back)
+  expect summary(tab).starts_with("Oval loaf, 26 × 16 cm") and titles(tab) == ["Line, 13.0 cm"]
+  tab.click("Round")
+  expect tab.value("Diameter") == "20"
+}
+
+test "a stored size that's out of range is refused, and isn't lost either" {
+  set_time_limit(120s)
+  too_big = `{"sizes":{"diameter":40},"strokes":[{"trail":[{"x":0,"y":0},{"x":0,"y":900}]}]}`
+  tab = open_blank_tab()
+  for key in ["design", "kept"] { tab.store(:local, key, too_big) }
+  tab.visit("/")
+  expect summary(tab) == "Round loaf, 20 × 20 cm · Proof: Just right · 31 cuts"
+  expect not tab.is_visible(bring_back)
+  tab.click("Fresh dough")
+  expect tab.stored(:local, "design.unread") == too_big
+}
+
+test "deleting a digit of the size doesn't remove the cut that's lit" {
+  set_time_limit(120s)
+  tab = open_fresh_dough()
+  cut(tab, (-60, 0), (60, 0))
+  tap(tab, (0, 0))
+  for key in ["backspace", "delete"] { tab.press_in("Diameter", key) }
+  expect titles(tab) == ["Line, 12.0 cm"]
+}
