@@ -6,8 +6,6 @@ import ../scoring/geometry { Point, point }
 import ./opening { Opening }
 import ./oven { Bake, Stage, bake_minutes, rise_at }
 
-const outline_points = 96
-
 // Most of the crust's stretch goes into height. This share of it shows from above.
 const spread = 0.15
 
@@ -21,7 +19,7 @@ pub data Gash { ribs: List<Rib>, area: F64, depth: F64, lean: F64, is_torn: Bool
 pub data Loaf { outline: List<F64>, gashes: List<Gash> = [], baked: F64 = 0.0, tension: F64 = 0.0 }
 
 pub fn Loaf.raw(footprint: Footprint) -> Loaf {
-  Loaf { outline: List.filled_by(outline_points, i => 1.0 / footprint.reach(outward(i))) }
+  Loaf { outline: bearings(footprint).map(toward => 1.0 / footprint.reach(toward)) }
 }
 
 pub fn Loaf.at(bake: Bake, minute: F64) -> Loaf {
@@ -57,7 +55,10 @@ pub fn moved(at: Point, shift: Point, tension: F64) -> Point {
 // How far the loaf reaches from its middle, to the left or right and up or down.
 pub fn Loaf.extent(self) -> Point {
   var furthest = Point.zero()
-  for i, radius in @outline { furthest = furthest.max((outward(i) * radius).abs()) }
+  for i, radius in @outline {
+    furthest = furthest.max((outward(i, @outline.size) * radius).abs())
+  }
+
   furthest
 }
 
@@ -83,8 +84,15 @@ pub fn Gash.ear_height(self, width: F64) -> F64 {
   @lean.abs() * @depth * (0.6 * width / @depth).tanh()
 }
 
-fn outward(index: Int) -> Point {
-  angle = tau * F64(index) / F64(outline_points)
+// A slim loaf turns sharply at its ends, which would have corners if there weren't more of these.
+fn bearings(footprint: Footprint) -> List<Point> {
+  count =
+    96 * ((footprint.half_width / footprint.half_height).powi(2) / 3.0).ceil().to_int_clamped()
+  List.filled_by(count, i => outward(i, count))
+}
+
+fn outward(index: Int, count: Int) -> Point {
+  angle = tau * F64(index) / F64(count)
   point(angle.cos(), angle.sin())
 }
 
@@ -96,8 +104,8 @@ fn outline(bake: Bake, stage: Stage, tension: F64) -> List<F64> {
     if footprint.reach(at) > 0.96 { rim.push((at, stage.shifts[node])) }
   }
 
-  List.filled_by(outline_points, i => {
-    edge = outward(i) / footprint.reach(outward(i))
+  bearings(footprint).map(toward => {
+    edge = toward / footprint.reach(toward)
     var total = Point.zero(), total_weight = 0.0
     for (at, shift) in rim {
       weight = (-(at - edge).length_squared() / 900.0).exp()
@@ -105,6 +113,6 @@ fn outline(bake: Bake, stage: Stage, tension: F64) -> List<F64> {
       total_weight += weight
     }
 
-    moved(edge, total / total_weight, tension).dot(outward(i))
+    moved(edge, total / total_weight, tension).dot(toward)
   })
 }

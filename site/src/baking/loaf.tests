@@ -1,11 +1,23 @@
 import random
-import ../scoring/design { Design, Stroke }
+import ../scoring/design { Design, Shape, Sizes, Stroke }
 import ../scoring/samples { across, line, through, usual_oval }
 import ./oven
 
 test "raw dough is the size of its shape" {
   outline = Loaf.raw(usual_oval).outline
   expect outline[0].is_near(130.0, 0.001) and outline[24].is_near(80.0, 0.001)
+}
+
+test "raw dough of any size has a smooth edge" (shape: Shape, sizes: Sizes) {
+  footprint = Footprint(shape, sizes)
+  loaf = Loaf.raw(footprint)
+  expect loaf.extent().x.is_near(footprint.half_width, 0.001)
+  expect loaf.extent().y.is_near(footprint.half_height, 0.001)
+  count = loaf.outline.size
+  for i in 1..count {
+    between = outward(2 * i - 1, 2 * count) * ((loaf.outline[i - 1] + loaf.outline[i]) / 2.0)
+    expect footprint.reach(between).is_near(1.0, 0.002)
+  }
 }
 
 test "a cut starts shut, opens while the loaf rises, and then stays as it is" {

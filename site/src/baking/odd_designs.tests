@@ -62,8 +62,8 @@ fn expect_sound_bake(design: Design) {
   }
 
   scale = board_scale(footprint_of(design))
-  expect max(baked.outline[0], baked.outline[48]) < scale * board_width / 2.0
-  expect max(baked.outline[24], baked.outline[72]) < scale * board_height / 2.0
+  expect baked.extent().x < scale * board_width / 2.0
+  expect baked.extent().y < scale * board_height / 2.0
   expect painter.paint_loaf(baked, Frame { columns: 108, rows: 90 }).size == 108 * 90 * 4
 }
 
