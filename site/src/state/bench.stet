@@ -20,7 +20,13 @@ live saved = storage.slot(
 // This is uncut dough until a design has been kept.
 live kept = storage.slot("kept", Design {}, from_text: read_design)
 
-var history = undo.History<Design>.new(max_steps: 200)
+// `follows_swap` is whether the step that led to this version swapped two of the baker's own
+// designs.
+data Version { design: Design, follows_swap: Bool }
+type Way = back | forward
+
+var history = undo.History<Version>.new(max_steps: 200)
+var follows_swap = false
 
 pub var next_style = Style {}
 
@@ -64,7 +70,7 @@ fn forget_past() {
   select(none)
 }
 
-fn change(make_change: fn(edit Design), keeps_selection: Bool = false) {
+fn change(make_change: fn(edit Design), keeps_selection: Bool = false, is_swap: Bool = false) {
   out_of_oven = baking.check_out_of_oven() else return
   if not keeps_selection { select(none) }
   var changed = copy @design
@@ -75,7 +81,11 @@ fn change(make_change: fn(edit Design), keeps_selection: Bool = false) {
     return
   }
 
-  if not @is_step_open { @history.record(@design) }
+  if not @is_step_open {
+    @history.record(Version { design: @design, follows_swap: @follows_swap })
+  }
+
+  @follows_swap = is_swap
   @is_step_open = keeps_selection
   save(fitting, out_of_oven)
 }
@@ -87,13 +97,8 @@ fn start_over(next: Design) {
   out_of_oven = baking.check_out_of_oven() else return
   replaces_own_work = next != @design and is_own_work(@design)
   if replaces_own_work { keep(known_to_fit(@design), out_of_oven) }
-  change(it => it = next)
-
-  // The only stored copy has just been saved over, so it's put back.
-  if replaces_own_work and @kept.has_failed and not @saved.has_failed {
-    undo_change()
-    toasts.show("This browser has no room to keep your design, so it stays on the board.")
-  }
+  change(it => it = next, is_swap: replaces_own_work and is_own_work(next))
+  if replaces_own_work and has_lost_kept_copy() { stay_on_board(:back, out_of_oven) }
 }
 
 pub fn clear() { start_over(Design { ..@design, strokes: [] }) }
@@ -136,22 +141,46 @@ pub fn remove_selected() {
   if @selected is some(index) { change(it => it.remove(index)) }
 }
 
-pub fn undo_change() {
-  claim never uses keep
+pub fn undo_change() { retrace(:back, :forward) }
+
+pub fn redo_change() { retrace(:forward, :back) }
+
+fn retrace(way: Way, opposite: Way) {
+  // Any step but a swap changes only the board.
+  claim before keep(_, _) { walk_history(way) returned some(Step { is_swap: true, .. }) }
 
   out_of_oven = baking.check_out_of_oven() else return
   select(none)
-  var earlier = copy @design
-  if @history.undo(edit earlier) { save(known_to_fit(earlier), out_of_oven) }
+  step = walk_history(way) else return
+  if step.is_swap { keep(known_to_fit(step.leaving), out_of_oven) }
+  save(known_to_fit(step.arriving), out_of_oven)
+  if step.is_swap and has_lost_kept_copy() { stay_on_board(opposite, out_of_oven) }
 }
 
-pub fn redo_change() {
-  claim never uses keep
+// What one step through the history does to the board.
+data Step { leaving: Design, arriving: Design, is_swap: Bool }
 
-  out_of_oven = baking.check_out_of_oven() else return
-  select(none)
-  var later = copy @design
-  if @history.redo(edit later) { save(known_to_fit(later), out_of_oven) }
+fn walk_history(way: Way) -> Step? {
+  leaving = Version { design: @design, follows_swap: @follows_swap }
+  var arriving = copy leaving
+  has_moved = if way == :back { @history.undo(edit arriving) } else { @history.redo(edit arriving) }
+  if not has_moved { return none }
+
+  @follows_swap = arriving.follows_swap
+  later = if way == :back { leaving } else { arriving }
+  is_swap = later.follows_swap and is_own_work(leaving.design)
+  Step { leaving: leaving.design, arriving: arriving.design, is_swap }
+}
+
+// Whether the only stored copy of the design that was just kept has been saved over.
+fn has_lost_kept_copy() -> Bool { @kept.has_failed and not @saved.has_failed }
+
+// Takes back the step that did that. The board is saved first, so that nothing takes its room.
+fn stay_on_board(way_back: Way, out_of_oven: OutOfOven) {
+  step = walk_history(way_back) else panic("a step has just been taken")
+  save(known_to_fit(step.arriving), out_of_oven)
+  if step.is_swap { keep(known_to_fit(step.leaving), out_of_oven) }
+  toasts.show("This browser has no room to keep your design, so it stays on the board.")
 }
 
 fn known_to_fit(version: Design) -> Fitting {

@@ -1,6 +1,6 @@
 import json
 import test_tabs { css, open_tab }
-import ../driver { bake_at_once, cut, open_fresh_dough, titles }
+import ../driver { bake_at_once, cut, open_design, open_fresh_dough, set_size, titles }
 import ../scoring/design { Design }
 import ../scoring/samples { across, line }
 
@@ -44,7 +44,50 @@ test "bringing back a design keeps the baker's work that was on the board" {
   }
 }
 
-test "Undo and Redo change only the board, and a design stays kept once it's back" {
+test "undoing or redoing a swap swaps the two designs again, each with its own size" {
+  set_time_limit(120s)
+  tab = open_fresh_dough()
+  set_size(tab, "Diameter", "24")
+  cut(tab, (-60, 0), (60, 0))
+  tab.click("Fresh dough")
+  expect tab.value("Diameter") == "24"
+  set_size(tab, "Diameter", "14")
+  cut(tab, (0, -40), (0, 40))
+  (board, kept) = (tab.stored(:local, "design"), tab.stored(:local, "kept"))
+
+  tab.click(bring_back)
+  expect titles(tab) == ["Line, 12.0 cm"] and tab.value("Diameter") == "24"
+  for key in ["ctrl+z", "ctrl+shift+z"] {
+    tab.press(key)
+    expect (tab.stored(:local, "design"), tab.stored(:local, "kept"))
+      == if key == "ctrl+z" { (board, kept) } else { (kept, board) }
+  }
+
+  tab.click("Undo")
+  expect titles(tab) == ["Line, 8.0 cm"] and tab.value("Diameter") == "14"
+  tab.reload()
+  tab.click(bring_back)
+  expect titles(tab) == ["Line, 12.0 cm"] and tab.value("Diameter") == "24"
+}
+
+test "only the swap itself swaps again, however many steps are on either side of it" {
+  set_time_limit(120s)
+  (first, second) = (Design { strokes: [across(0)] }, Design { strokes: [across(30)] })
+  tab = open_design(Design { ..first, proofing: :tired })
+  tab.store(:local, "kept", json.encode(second))
+  for label in ["Just right", bring_back, "Short", "Oval"] { tab.click(label) }
+  for (label, kept) in [
+    ("Undo", first), ("Undo", first), ("Undo", second), ("Undo", second), ("Redo", second),
+    ("Redo", first), ("Redo", first), ("Undo", first), ("Undo", second),
+    // A new step takes the swap's place in the history, and isn't one itself.
+    ("Short", second), ("Undo", second), ("Redo", second),
+  ] {
+    tab.click(label)
+    expect tab.stored(:local, "kept") == json.encode(kept)
+  }
+}
+
+test "any other Undo or Redo changes only the board, and a design stays kept once it's back" {
   set_time_limit(120s)
   tab = open_fresh_dough()
   cut(tab, (-60, 0), (60, 0))
@@ -119,5 +162,22 @@ test "with no room for a second copy, the baker's design is kept or else stays o
   tab.reload()
   expect titles(tab).is_empty()
   tab.click(bring_back)
+  expect titles(tab).size == 20
+}
+
+test "undoing a swap doesn't save over a design that there's no room to keep" {
+  set_time_limit(120s)
+  tab = open_tab("/")
+  large = json.encode(Design { strokes: List.filled(20, across(0)) })
+  tab.store(:local, "design", json.encode(Design { strokes: [across(0), across(30)] }))
+  tab.store(:local, "kept", large)
+  tab.click(bring_back)
+
+  // Something else takes the kept design's room, and a little more.
+  tab.store(:local, "kept", none)
+  tab.store(:local, "filler", "x".repeat(quota - large.size - 200))
+  tab.click("Undo")
+  expect tab.is_visible("This browser has no room to keep your design, so it stays on the board.")
+  tab.reload()
   expect titles(tab).size == 20
 }

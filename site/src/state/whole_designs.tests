@@ -1,5 +1,6 @@
 // The page against a plain model of the whole design: its cuts, its loaf, its sizes and its
 // proof, and the design that's kept.
+import json
 import random
 import test_tabs { BrowserTab, css, open_tab }
 import ../driver { bake_at_once, cut, set_size }
@@ -11,16 +12,13 @@ import ../scoring/samples { line }
 with test_tabs
 
 // `past` and `future` are those of the tab that was used last, since a change empties the other's.
-data Model {
-  board: Design,
-  kept: Design? = none,
-  past: List<Design> = [],
-  future: List<Design> = [],
-}
+data Model { board: Design, kept: Design? = none, past: List<Step> = [], future: List<Step> = [] }
 
-fn Model.put(edit self, next: Design) {
+data Step { before: Design, after: Design, is_swap: Bool }
+
+fn Model.put(edit self, next: Design, is_swap: Bool = false) {
   if next == @board { return }
-  @past.push(replace(edit @board, next))
+  @past.push(Step { before: replace(edit @board, next), after: next, is_swap })
   @future.clear()
 }
 
@@ -29,9 +27,9 @@ fn Model.has_own_work(self) -> Bool {
   @board.strokes.last() is some(stroke) and stroke.trail.all(spot => spot.y == 0)
 }
 
-fn Model.start_over(edit self, next: Design) {
+fn Model.start_over(edit self, next: Design, is_brought_back: Bool = false) {
   if @has_own_work() { @kept = @board }
-  @put(next)
+  @put(next, is_swap: is_brought_back and @has_own_work())
 }
 
 fn Model.forget(edit self) {
@@ -91,7 +89,7 @@ fn make(move: Move, pick: Int, tab: BrowserTab, edit model: Model) {
     }
     :bring_back => if copy model.kept is some(kept) {
       tab.click("Bring back my design")
-      model.start_over(kept)
+      model.start_over(kept, is_brought_back: true)
     }
     :shape => {
       shape = Shape.all.first_where(other => other != board.shape) else panic("there are two")
@@ -117,13 +115,17 @@ fn make(move: Move, pick: Int, tab: BrowserTab, edit model: Model) {
       tab.click(proofing.label)
       model.put(Design { ..board, proofing })
     }
-    :undo => if model.past.pop() is some(earlier) {
+    :undo => if model.past.pop() is some(step) {
       tab.click("Undo")
-      model.future.push(replace(edit model.board, earlier))
+      if step.is_swap { model.kept = board }
+      model.board = step.before
+      model.future.push(step)
     }
-    :redo => if model.future.pop() is some(later) {
+    :redo => if model.future.pop() is some(step) {
       tab.click("Redo")
-      model.past.push(replace(edit model.board, later))
+      if step.is_swap { model.kept = board }
+      model.board = step.after
+      model.past.push(step)
     }
     :reload => {
       tab.reload()
@@ -147,7 +149,10 @@ test "whatever is done in two tabs, the design and the one that's kept are the m
     var shuffled = copy moves
     dice.shuffle(edit shuffled)
     model.forget()
-    for move in shuffled {
+
+    // A shuffle seldom undoes a swap, so one is made to.
+    for move in [Move.draw, :fresh, :size, :draw, :bring_back, :undo, :redo, :undo].list()
+        + shuffled {
       make(move, dice.below(100), tab, edit model)
       for shown in tabs {
         expect shown.texts(css("[aria-label='Proof'] [aria-pressed='true']"))
@@ -156,6 +161,7 @@ test "whatever is done in two tabs, the design and the one that's kept are the m
         expect shown.is_visible("Bring back my design") == (model.kept is not none)
       }
 
+      expect tab.stored(:local, "kept") == model.kept.map(kept => json.encode(kept))
       expect tab.is_disabled("Undo") == model.past.is_empty()
       expect tab.is_disabled("Redo") == model.future.is_empty()
     }
