@@ -35,5 +35,6 @@ pub fn lay_out(footprint: Footprint, real_cuts: [Cut]) -> Layout {
   radius = if cuts.size > 12 { 2.9 } else { 4.5 }
   needed = F64(cuts.size) * area_of_a_number * radius * radius
   room = Footprint { ..loaf, half_height: max(loaf.half_height, needed / (pi * loaf.half_width)) }
-  Layout { loaf, room, cuts, radius, labels: labels_of(room, cuts, radius) }
+  labels = labels_of(cuts, radius, at => room.reach(at) <= 1.0)
+  Layout { loaf, room, cuts, radius, labels }
 }
