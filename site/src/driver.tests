@@ -106,8 +106,10 @@ pub fn expect_apart(circles: [BoundingBox]) {
 }
 
 pub fn is_inside(box: BoundingBox, frame: BoundingBox) -> Bool {
-  frame.x <= box.x and box.x + box.width <= frame.x + frame.width
-    and frame.y <= box.y and box.y + box.height <= frame.y + frame.height
+  frame.x <= box.x
+    and box.x + box.width <= frame.x + frame.width
+    and frame.y <= box.y
+    and box.y + box.height <= frame.y + frame.height
 }
 
 pub fn set_size(tab: BrowserTab, dimension: Str, entry: Str) {

@@ -43,7 +43,8 @@ pub fn at_every_size(design: Design) -> List<Design> {
 pub fn crowds() -> List<List<Stroke>> {
   heaps = [line((87, 0), (92, 0)), line((0, -87), (0, -92)), line((0, 0), (4, 0))]
   heaps.map(stroke => List.filled(240, stroke)) + [6, 8, 11, 16].map(gap => {
-    places = List.filled_by(41 * 41, i => (6 * (i % 41 - 20), gap * (i / 41 - 20)))
+    places = List
+      .filled_by(41 * 41, i => (6 * (i % 41 - 20), gap * (i / 41 - 20)))
       .filter(((x, y)) => x * x + y * y < 90 * 90)
     List.filled_by(240, i => {
       (x, y) = places[i % places.size]

@@ -14,6 +14,7 @@
 header {
   grid-column: 1 / -1;
   display: flex;
+  flex-wrap: wrap;
   justify-content: space-between;
   align-items: center;
   gap: 1rem;
@@ -21,6 +22,7 @@ header {
   border-bottom: 2px solid var(--ink);
 }
 
+hgroup { margin-inline-end: auto }
 h2 { font-size: 1.9rem }
 .summary, .route, figcaption { color: #6f5b49 }
 
@@ -65,7 +67,7 @@ li.drawn:not(:first-child) { margin-top: 0.5rem; padding-top: 0.8rem; border-top
 
 @media print {
   .guide { display: block; padding: 0; background: none }
-  button { display: none }
+  button, label { display: none }
   figure { position: static; margin: 1rem 0 }
   figure svg { max-height: 17cm }
   ol { columns: 2; font-size: 8.5pt }

@@ -1,13 +1,17 @@
-// The cutting guide, which is all that's printed.
+// The cutting guide. It and its stencil are all that's printed.
 import icons { Icon }
 import ../scoring/diagram
 import ../scoring/footprint { Footprint }
 import ../scoring/guide { Step }
+import ../scoring/sheets { grid_for }
 import ../state/bench
+import ./stencil_sheets { StencilSheets }
 import ./svg { svg_points }
 
 pub view GuideSheet() {
+  var has_stencil = false
   live steps = guide.steps(bench.design)
+  live sheet_count = grid_for(bench.design.shape, bench.design.sizes).count()
 
   <section id="guide" class="guide light" aria-label="Cutting guide">
     <header>
@@ -15,6 +19,10 @@ pub view GuideSheet() {
         <h2>"Cutting guide"</h2>
         <p class="summary">{guide.summary(bench.design, @steps.size)}</p>
       </hgroup>
+      <label>
+        <input type="checkbox" role="switch" checked={edit @has_stencil}/>
+        "Add a full-size stencil ({@sheet_count.with_noun("sheet", "sheets")})"
+      </label>
       <button disabled={@steps.is_empty()} on.click={Window.print()}>
         <Icon name={icons.printer}/>"Print"
       </button>
@@ -33,6 +41,7 @@ pub view GuideSheet() {
       </ol>
     }
   </section>
+  if @has_stencil and not @steps.is_empty() { <StencilSheets/> }
 }
 
 view Instruction(step: Step) {

@@ -11,7 +11,13 @@ import ../state/bench
 const max_painters = 3
 
 // `serial` counts up as stills are asked for, since they may be finished in another order.
-pub data Still { serial: Int, minute: F64, is_sharp: Bool, board_scale: F64, picture: OffscreenCanvas }
+pub data Still {
+  serial: Int,
+  minute: F64,
+  is_sharp: Bool,
+  board_scale: F64,
+  picture: OffscreenCanvas,
+}
 
 pub var board: OffscreenCanvas? = none
 pub var dough: OffscreenCanvas? = none
@@ -42,7 +48,9 @@ task paint_dough {
   restart on bench.footprint
 
   loaf = Loaf.raw(bench.footprint)
-  for frame in [rough, sharp] { @dough = await paint(loaf, frame.around(bench.footprint, loaf)) }
+  for frame in [rough, sharp] {
+    @dough = await paint(loaf, frame.around(bench.footprint, loaf))
+  }
 }
 
 fn paint_still(frame: Frame) {
@@ -52,7 +60,13 @@ fn paint_still(frame: Frame) {
   fitted = frame.around(bench.footprint, loaf)
   picture = await paint(loaf, fitted)
   if serial > (@baked?.serial else 0) {
-    @baked = Still { serial, minute, is_sharp: frame == sharp, board_scale: fitted.board_scale, picture }
+    @baked = Still {
+      serial,
+      minute,
+      is_sharp: frame == sharp,
+      board_scale: fitted.board_scale,
+      picture,
+    }
   }
 }
 

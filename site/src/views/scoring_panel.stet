@@ -1,5 +1,7 @@
 // The controls for the blade, the repeats and the dough.
-import ../scoring/design { Angle, Blade, Copies, Depth, Dimension, Motif, Pairs, Proof, Shape, Side }
+import ../scoring/design {
+  Angle, Blade, Copies, Depth, Dimension, Motif, Pairs, Proof, Shape, Side,
+}
 import ../scoring/guide
 import ../state/bench
 import ./blade_picture { BladePicture }
