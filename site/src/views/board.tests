@@ -26,6 +26,13 @@ test "a big loaf is whole on the board, and is cut and measured in its own milli
   width = tab.texts(css(".blooms td:nth-child(2)"))[0].replace(" mm", "").to_float() else 0.0
   half = (width / 2.0).round().to_int_clamped()
   expect half > 17 and is_brown(tab, (0, half - 3)) and not is_brown(tab, (0, half + 5))
+
+  // The baked loaf's sides are brown, and there's board beyond them. Save a picture saves all this.
+  for side in [-1, 1] {
+    expect is_brown(tab, (side * right, 0)) and not is_brown(tab, (side * (right + 35), 0))
+    expect not is_brown(tab, (0, side * (bottom + 45)))
+  }
+
   tab.click("Point out Cut 1")
   expect not is_brown(tab, (100, 0)) and is_brown(tab, (100, 6))
 }

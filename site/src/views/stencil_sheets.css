@@ -18,11 +18,12 @@ svg { display: block; width: 100%; height: auto; overflow: hidden; fill: var(--i
 text { dominant-baseline: central }
 .scale { font-size: 3px }
 
-rect, ellipse, polyline, .seam, .mark { fill: none }
+rect, ellipse, polyline, .seam, .mark, .noon path { fill: none }
 rect, line, .seam, .mark { stroke: var(--guide-line); stroke-width: 0.2 }
+rect { stroke-width: 0.5 }
 .seam { stroke-dasharray: 2 1.5 }
 line { stroke-dasharray: 0.3 0.6 }
-ellipse, .center { stroke: var(--ink); stroke-width: 0.25 }
+ellipse, .center, .noon path { stroke: var(--ink); stroke-width: 0.25 }
 polyline { stroke: var(--crust); stroke-width: 0.35; stroke-linejoin: round }
 marker { fill: var(--crust) }
 .drawing { text-anchor: middle; font-weight: 600 }
