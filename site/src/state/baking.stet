@@ -1,12 +1,16 @@
 // The bake that's being watched. This only ever reads the design.
 import worker
 import ../baking/oven { Bake, bake_minutes, rising_minutes, steps_a_minute }
+import ../baking/trial { Trial }
+import ../scoring/design { Design }
 import ./bench
 
 pub var is_in_oven = false
 
-// This is none until the bake has been worked out.
-pub var bake: Bake? = none
+var trial = Trial.heating(Design {})
+
+// This is none while the bake is being worked out.
+pub live bake: Bake? = @trial.bake()
 
 pub var minute = 0.0
 pub var is_playing = false
@@ -35,7 +39,7 @@ pub fn stop() {
 }
 
 fn forget_bake() {
-  @bake = none
+  @trial = :heating(bench.design)
   @pointed_out = none
   skip_to(0.0)
 }
@@ -58,13 +62,19 @@ pub fn toggle_pointing(name: Str) {
   @pointed_out = if @pointed_out == name { none } else { name }
 }
 
-task work_out_bake {
+task follow_dough {
   run while @is_in_oven
   restart on bench.design
 
   forget_bake()
-  design = bench.design
-  @bake = await worker.run(() => oven.bake(design)) else oven.bake(design)
+}
+
+// A bake that's no longer wanted is stopped, so it can't arrive late.
+task work_out_bake {
+  run while @is_in_oven and @trial is :heating(design)
+
+  finished = await worker.run(() => oven.bake(design)) else oven.bake(design)
+  @trial = :baked(finished)
   if Window.matches_media("(prefers-reduced-motion: reduce)") {
     skip_to(bake_minutes)
   } else {
