@@ -2,15 +2,21 @@
 import worker
 import ../baking/oven { Bake, bake_minutes, rising_minutes, steps_a_minute }
 import ../baking/trial { Trial }
-import ../scoring/design { Design }
+import ../scoring/design { Design, Proof }
 import ./bench
 
 pub var is_in_oven = false
 
 var trial = Trial.heating(Design {})
 
+// The proof on show, which is never saved.
+pub live proofing = @trial.proofing()
+
 // This is none while the bake is being worked out.
 pub live bake: Bake? = @trial.bake()
+
+// The first bake to be ready starts the clock, and any other proof's takes it as it stands.
+var has_clock_started = false
 
 pub var minute = 0.0
 pub var is_playing = false
@@ -41,7 +47,19 @@ pub fn stop() {
 fn forget_bake() {
   @trial = :heating(bench.design)
   @pointed_out = none
+  @has_clock_started = false
   skip_to(0.0)
+}
+
+pub fn show_proofing(chosen: Proof) { @trial.choose(chosen) }
+
+fn start_clock() {
+  @has_clock_started = true
+  if Window.matches_media("(prefers-reduced-motion: reduce)") {
+    skip_to(bake_minutes)
+  } else {
+    play()
+  }
 }
 
 pub fn play() {
@@ -75,15 +93,11 @@ task work_out_bake {
 
   finished = await worker.run(() => oven.bake(design)) else oven.bake(design)
   @trial = :baked(finished)
-  if Window.matches_media("(prefers-reduced-motion: reduce)") {
-    skip_to(bake_minutes)
-  } else {
-    play()
-  }
+  if not @has_clock_started { start_clock() }
 }
 
 task run_clock {
-  run while @is_playing
+  run while @is_playing and @bake is not none
 
   var last_frame = await Window.next_frame()
   while not @is_done {

@@ -55,7 +55,7 @@ view Canvas() {
 fn subject() -> Text {
   if not baking.is_in_oven {
     "Floured dough"
-  } else if baking.is_done {
+  } else if baking.is_done and baking.bake is not none {
     "A baked loaf"
   } else {
     "A baking loaf"

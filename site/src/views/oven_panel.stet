@@ -5,10 +5,15 @@ import ../baking/oven { Bake }
 import ../baking/report { Bloom }
 import ../state/baking
 import ./board
+import ./choices { ProofChoices }
 import ./pictures
 import ./strain_map { Legend }
 
 pub view OvenPanel() {
+  // This comes first and is always drawn, so that it keeps its place and the focus.
+  <section class="box">
+    <ProofChoices pressed={baking.proofing} on.choose={baking.show_proofing(value)}/>
+  </section>
   if baking.bake is some(bake) {
     <Findings bake={bake} minute={baking.last_reading}/>
   } else {

@@ -1,10 +1,11 @@
 // The controls for the blade, the repeats and the dough.
 import ../scoring/design {
-  Angle, Blade, Copies, Depth, Dimension, Motif, Pairs, Proof, Shape, Side,
+  Angle, Blade, Copies, Depth, Dimension, Motif, Pairs, Shape, Side,
 }
 import ../scoring/guide
 import ../state/bench
 import ./blade_picture { BladePicture }
+import ./choices { Choices, ProofChoices }
 import ./pattern_shelf { PatternShelf }
 
 pub view ScoringPanel() {
@@ -32,16 +33,7 @@ pub view ScoringPanel() {
     for dimension in Dimension.all {
       if dimension.shape == bench.design.shape { <SizeField dimension={dimension}/> }
     }
-    <Choices label="Proof">
-      for proofing in Proof.all {
-        <button
-          aria-pressed={bench.design.proofing == proofing}
-          on.click={bench.set_proofing(proofing)}
-        >
-          {proofing.label}
-        </button>
-      }
-    </Choices>
+    <ProofChoices pressed={bench.design.proofing} on.choose={bench.set_proofing(value)}/>
     <small class="muted">"A shorter proof leaves more rise for the oven."</small>
   </section>
   <PatternShelf/>
@@ -140,12 +132,5 @@ view SizeField(dimension: Dimension) {
       on.change={bench.resize(dimension, value)}
     />
     <span>{dimension.range()}</span>
-  </div>
-}
-
-view Choices(label: Str, children: view()) {
-  <div class="control">
-    <span>{label}</span>
-    <div class="segmented" role="group" aria-label={label}>children()</div>
   </div>
 }

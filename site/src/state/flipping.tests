@@ -1,0 +1,188 @@
+// Flipping between proofs while the loaf is in the oven.
+import test_tabs { BrowserTab, css, open_tab, wait }
+import ../driver { bake_at_once, board_label, cut, open_fresh_dough, summary }
+
+with test_tabs
+
+const clock = "Minutes in the oven"
+const heating = "Heating the oven…"
+
+fn open_slash() -> BrowserTab {
+  tab = open_fresh_dough()
+  tab.type("Depth", "8")
+  cut(tab, (-80, 0), (80, 0))
+  tab
+}
+
+fn flip(tab: BrowserTab, label: Str) {
+  tab.click(label)
+  wait(1s)
+}
+
+fn pressed(tab: BrowserTab) -> List<Text> {
+  tab.texts(css("[aria-label=Proof] [aria-pressed=true]"))
+}
+
+// The pressed button, the verdict, the strain, and each row's name and width.
+fn findings(tab: BrowserTab) -> List<Text> {
+  pressed(tab)
+    + tab.texts(css(".verdict h2, #strain strong, .blooms td button, .blooms td:nth-child(2)"))
+}
+
+fn expect_short_slash(tab: BrowserTab) {
+  expect pressed(tab) == ["Short"] and tab.texts(css(".verdict h2")) == ["The crust burst"]
+  expect tab.has_text(css(".verdict"), "It gave way at minute 16, starting from 1:00 (3.3 cm out)")
+  expect tab.texts(css(".blooms td button, .blooms td:nth-child(2)"))
+    == ["Cut 1", "33.0 mm", "Burst", "27.9 mm"]
+  expect tab.value(clock) == "40"
+}
+
+test "a finished bake can be seen at each proof" {
+  set_time_limit(120s)
+  tab = open_slash()
+  bake_at_once(tab)
+  just_right: List<Text> = ["Just right", "A clean bake", "83%", "Cut 1", "30.2 mm"]
+  expect findings(tab) == just_right
+  flip(tab, "Short")
+  expect_short_slash(tab)
+  flip(tab, "Long")
+  expect findings(tab) == ["Long", "A clean bake", "58%", "Cut 1", "21.1 mm"]
+  flip(tab, "Just right")
+  expect findings(tab) == just_right and tab.value(clock) == "40"
+}
+
+test "the clock keeps its minute, and stays paused or playing" {
+  set_time_limit(120s)
+  tab = open_slash()
+  tab.set_frame_rate(4)
+  flip(tab, "Bake it")
+  tab.type(clock, "12")
+  expect findings(tab) == ["Just right", "Rising", "67%", "Cut 1", "24.4 mm"]
+  always(
+    () => tab.value(clock) == "12" and tab.is_visible("Play"),
+    () => {
+      flip(tab, "Short")
+      expect findings(tab) == ["Short", "Rising", "83%", "Cut 1", "30.5 mm"]
+      flip(tab, "Long")
+      expect findings(tab) == ["Long", "Rising", "46%", "Cut 1", "17.1 mm"]
+    },
+  )
+
+  tab.click("Play")
+  wait(600ms)
+  tab.click("Short")
+  reached = tab.value(clock).to_float() else panic("the clock has a minute")
+  expect 12.0 < reached < 16.0 and tab.is_visible(heating) and tab.is_visible("Pause")
+  always(() => (tab.value(clock).to_float() else 0.0) >= reached, () => wait(4s))
+  expect_short_slash(tab)
+}
+
+test "the clock waits for as long as a bake is being worked out" {
+  set_time_limit(120s)
+  tab = open_slash()
+  flip(tab, "Bake it")
+  tab.click("Short")
+  reached = tab.value(clock)
+
+  // A test's worker takes 10 ms, so these clicks keep the oven heating for 400.
+  for _ in 0..25 {
+    for label in ["Long", "Short"] {
+      wait(8ms)
+      expect tab.is_visible(heating) and tab.value(clock) == reached
+      tab.click(label)
+    }
+  }
+
+  // It makes up for none of that time, either.
+  wait(40ms)
+  expect tab.is_visible("Rising") and tab.value(clock) == reached
+  wait(400ms)
+  expect tab.value(clock) != reached
+}
+
+test "each bake starts with the dough's proof, which the oven's row leaves alone" {
+  set_time_limit(120s)
+  tab = open_fresh_dough()
+  tab.click("Long")
+  on_dough = summary(tab)
+  bake_at_once(tab)
+  expect findings(tab) == ["Long", "It held, but only just", "93%"]
+  for (label, minute) in [("Just right", "11"), ("Short", "8.5")] {
+    flip(tab, label)
+    expect tab.has_text(css(".verdict"), "It gave way at minute {minute},")
+    expect summary(tab) == on_dough
+  }
+
+  tab.click("Back to the dough")
+  expect pressed(tab) == ["Long"]
+  bake_at_once(tab)
+  expect findings(tab) == ["Long", "It held, but only just", "93%"]
+}
+
+test "clicking the pressed proof does nothing" {
+  set_time_limit(120s)
+  tab = open_slash()
+  bake_at_once(tab)
+  shown = tab.screen()
+  always(() => tab.screen() == shown, () => flip(tab, "Just right"))
+
+  // Nor does it start the work over.
+  tab.click("Short")
+  wait(8ms)
+  tab.click("Short")
+  expect tab.is_visible(heating) and board_label(tab) == "A baking loaf with 1 cut"
+  wait(8ms)
+  expect_short_slash(tab)
+  expect board_label(tab) == "A baked loaf with 1 cut"
+}
+
+test "a proof that's chosen before the first bake is ready starts as that would have" {
+  set_time_limit(120s)
+  is_reduced = each(false, true)
+  tab = open_slash()
+  tab.set_frame_rate(2)
+  tab.set_reduced_motion(is_reduced)
+  tab.click("Bake it")
+  expect tab.is_visible(heating) and pressed(tab) == ["Just right"]
+  tab.click("Short")
+  wait(20ms)
+  if not is_reduced {
+    expect tab.value(clock) == "0" and tab.is_visible("Pause")
+    wait(6s)
+  }
+
+  expect_short_slash(tab)
+}
+
+test "a change from another tab starts the bake again, at that dough's proof" {
+  set_time_limit(120s)
+  tab = open_slash()
+  bake_at_once(tab)
+  other = open_tab("/")
+  flip(tab, "Short")
+  expect pressed(other) == ["Just right"]
+  tab.type(clock, "12")
+  tab.click("Just right")
+  flip(other, "Long")
+  expect findings(tab) == ["Long", "A clean bake", "58%", "Cut 1", "21.1 mm"]
+}
+
+test "on a phone the row is whole, works by keyboard, and keeps its place and the focus" {
+  set_time_limit(120s)
+  tab = open_slash()
+  tab.resize(390, 800)
+  bake_at_once(tab)
+  buttons = css("[aria-label=Proof] button")
+  expect tab.texts(buttons) == ["Short", "Just right", "Long"]
+  expect not tab.overflows_horizontally(css("html")) and not tab.overflows_horizontally(buttons)
+  tab.press("tab")
+  expect tab.is_focused("Short")
+  boxes = tab.bounding_boxes(buttons)
+  expect boxes.all(box => box.x >= 0.0 and box.x + box.width <= 390.0)
+  tab.press("space")
+  expect tab.is_visible(heating) and tab.is_focused("Short")
+  expect tab.bounding_boxes(buttons).map(box => box.y) == boxes.map(box => box.y)
+  wait(1s)
+  expect_short_slash(tab)
+  expect tab.is_focused("Short")
+}
