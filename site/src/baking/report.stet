@@ -59,6 +59,11 @@ fn unmeasured_blooms(bake: Bake, seam_count: Int) -> List<Bloom> {
   found
 }
 
+// Whether a bloom has this name at any minute. Tears never mend, so the last minute has them all.
+pub fn has_bloom(bake: Bake, name: Str) -> Bool {
+  blooms(bake, bake_minutes).any(bloom => bloom.name == name)
+}
+
 // The middle of each gash in the bloom that has this name.
 pub fn paths_of(bake: Bake, minute: F64, name: Str) -> List<List<Point>> {
   bloom = blooms(bake, minute).first_where(it => it.name == name) else return []

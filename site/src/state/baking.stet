@@ -1,6 +1,7 @@
 // The bake that's being watched. This only ever reads the design.
 import worker
 import ../baking/oven { Bake, bake_minutes, rising_minutes, steps_a_minute }
+import ../baking/report
 import ../baking/trial { Trial }
 import ../scoring/design { Design, Proof }
 import ./bench
@@ -93,6 +94,7 @@ task work_out_bake {
 
   finished = await worker.run(() => oven.bake(design)) else oven.bake(design)
   @trial = :baked(finished)
+  if @pointed_out is some(name) and not report.has_bloom(finished, name) { @pointed_out = none }
   if not @has_clock_started { start_clock() }
 }
 

@@ -186,3 +186,51 @@ test "on a phone the row is whole, works by keyboard, and keeps its place and th
   expect_short_slash(tab)
   expect tab.is_focused("Short")
 }
+
+fn pointed_out(tab: BrowserTab) -> List<Text> { tab.texts(css(".blooms [aria-pressed=true]")) }
+
+test "the mesh stays, and so does a row that's pointed out unless the new bake has none" {
+  set_time_limit(120s)
+  tab = open_slash()
+  bake_at_once(tab)
+  flip(tab, "Short")
+  tab.click("Show the crust's mesh")
+  tab.click("Point out Cut 1")
+  flip(tab, "Long")
+  expect tab.is_checked("Show the crust's mesh") and pointed_out(tab) == ["Cut 1"]
+  flip(tab, "Short")
+  tab.click("Point out Burst")
+  expect pointed_out(tab) == ["Burst"]
+  for label in ["Long", "Short"] {
+    flip(tab, label)
+    expect pointed_out(tab).is_empty()
+  }
+}
+
+test "a burst stays pointed out for a bake that has yet to burst at this minute" {
+  set_time_limit(120s)
+  tab = open_fresh_dough()
+  tab.click("Short")
+  bake_at_once(tab)
+  tab.type(clock, "10")
+  tab.click("Point out Burst")
+  flip(tab, "Just right")
+  expect tab.is_visible("Nothing has opened.")
+  tab.type(clock, "11")
+  expect pointed_out(tab) == ["Burst"]
+}
+
+test "the table keeps its order from one proof to the next" {
+  set_time_limit(120s)
+  tab = open_slash()
+  tab.type("Depth", "2")
+  cut(tab, (-40, 50), (40, 50))
+  bake_at_once(tab)
+  tab.click(css(".blooms th:nth-child(2) button"))
+  expect tab.texts(css(".blooms td button")) == ["Cut 2", "Cut 1"]
+  tab.click("Long")
+  expect tab.is_visible(heating) and not tab.is_visible("Where the rise went")
+  wait(1s)
+  expect tab.is_visible("Where the rise went")
+  expect tab.texts(css(".blooms td button")) == ["Cut 2", "Cut 1"]
+}

@@ -19,6 +19,7 @@ pub view OvenPanel() {
   } else {
     <section class="box"><h2>"Heating the oven…"</h2></section>
   }
+  <BloomTable blooms={baking.bake.map(bake => report.blooms(bake, baking.last_reading))}/>
   <div class="takeaways">
     <a class="button" href="#guide"><Icon name={icons.list_ordered}/>"Cutting guide"</a>
     <button disabled={pictures.baked?.is_sharp != true} on.click={board.save_picture()}>
@@ -49,13 +50,10 @@ view Findings(bake: Bake, minute: F64) {
     </label>
     if baking.shows_mesh { <Legend/> }
   </section>
-  <section class="box">
-    <h2>"Where the rise went"</h2>
-    <BloomTable blooms={report.blooms(bake, minute)}/>
-  </section>
 }
 
-view BloomTable(blooms: List<Bloom>) {
+// This shows nothing while there's no bake, but stays to keep its order for the next one.
+view BloomTable(blooms: List<Bloom>?) {
   live columns = [
     data_table.column("first_seam", "Cuts", width: 94),
     data_table.column("width", "Widest", width: 72, numeric: true),
@@ -64,24 +62,28 @@ view BloomTable(blooms: List<Bloom>) {
   ]
   live table = data_table.table(blooms, bloom => bloom.name, @columns, is_paged: false)
 
-  <data_table.Table
-    table={@table}
-    label="Where the rise went"
-    empty="Nothing has opened."
-    cards={false}
-    class="blooms"
-  >
-    view cell(bloom, field) {
-      match field {
-        "width" => "{bloom.width.to_fixed(1)} mm"
-        "ear" => if bloom.ear < 0.5 { "none" } else { "{bloom.ear.round()} mm" }
-        "share" => <div>
-          "{bloom.share.round()}%"<div class="bar"><div style.width="{bloom.share}%"></div></div>
-        </div>
-        else => <BloomName bloom={bloom}/>
+  if blooms is none { return }
+  <section class="box">
+    <h2>"Where the rise went"</h2>
+    <data_table.Table
+      table={@table}
+      label="Where the rise went"
+      empty="Nothing has opened."
+      cards={false}
+      class="blooms"
+    >
+      view cell(bloom, field) {
+        match field {
+          "width" => "{bloom.width.to_fixed(1)} mm"
+          "ear" => if bloom.ear < 0.5 { "none" } else { "{bloom.ear.round()} mm" }
+          "share" => <div>
+            "{bloom.share.round()}%"<div class="bar"><div style.width="{bloom.share}%"></div></div>
+          </div>
+          else => <BloomName bloom={bloom}/>
+        }
       }
-    }
-  </data_table.Table>
+    </data_table.Table>
+  </section>
 }
 
 view BloomName(bloom: Bloom) {
