@@ -1,6 +1,6 @@
 // Steps for page tests. Places are in millimeters from the middle of the loaf.
 import json
-import test_tabs { BoundingBox, BrowserTab, TestColor, css, open_blank_tab, open_tab, wait }
+import test_tabs { BoundingBox, BrowserTab, TestColor, TestFile, css, open_blank_tab, open_tab, wait }
 import ./scoring/design { Design }
 
 pub fn open_fresh_dough() -> BrowserTab {
@@ -90,8 +90,28 @@ pub fn color_at(tab: BrowserTab, at: (Int, Int)) -> TestColor {
 pub fn is_floury(tab: BrowserTab, at: (Int, Int)) -> Bool { color_at(tab, at).b > 130 }
 
 pub fn is_brown(tab: BrowserTab, at: (Int, Int)) -> Bool {
-  color = color_at(tab, at)
+  wait(100ms)
+  is_brown_now(tab, at)
+}
+
+// This doesn't give the picture time to catch up.
+pub fn is_brown_now(tab: BrowserTab, at: (Int, Int)) -> Bool {
+  (x, y) = on_screen(tab, at)
+  color = tab.color_at(css("#board"), x, y)
   color.r > 2 * color.b
+}
+
+pub fn save_picture(tab: BrowserTab) -> TestFile {
+  earlier = tab.downloads().size
+  tab.click("Save a picture")
+
+  // Encoding takes real time, which the test's clock skips. Taking a screenshot lets some pass.
+  for _ in 0..200 {
+    if tab.downloads().size == earlier { tab.screenshot("saving") }
+  }
+
+  expect tab.downloads().size == earlier + 1
+  tab.downloads()[earlier]
 }
 
 pub fn board_label(tab: BrowserTab) -> Text { tab.name_of(css("#board")) }

@@ -64,6 +64,7 @@ test "no control of the oven changes the saved design, the kept one, or what Und
         tab.click(label)
       }
 
+      for label in ["Long", "Short"] { tab.click(label) }
       tab.focus(css("#board"))
       for key in ["space", "up", "up", "up", "space", "ctrl+shift+z"] { tab.press(key) }
       wait(8s)

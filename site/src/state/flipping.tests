@@ -1,6 +1,11 @@
 // Flipping between proofs while the loaf is in the oven.
 import test_tabs { BrowserTab, css, open_tab, wait }
-import ../driver { bake_at_once, board_label, cut, open_fresh_dough, summary }
+import ../driver {
+  bake_at_once, board_label, cut, is_brown_now, open_design, open_fresh_dough, save_picture,
+  set_size, summary,
+}
+import ../scoring/design { Design, Proof }
+import ../scoring/samples { across, on_oval }
 
 with test_tabs
 
@@ -233,4 +238,107 @@ test "the table keeps its order from one proof to the next" {
   wait(1s)
   expect tab.is_visible("Where the rise went")
   expect tab.texts(css(".blooms td button")) == ["Cut 2", "Cut 1"]
+}
+
+test "the last click wins, and the saved picture is that loaf's" {
+  set_time_limit(300s)
+  tab = open_tab("/")
+  set_size(tab, "Diameter", "30")
+  bake_at_once(tab)
+  expect findings(tab)[3..5] == ["Cut 1", "35.7 mm"]
+  always(
+    () => not tab.is_visible("The crust burst"),
+    () => {
+      tab.click("Short")
+      wait(5ms)
+      expect tab.is_visible(heating) and tab.is_disabled("Save a picture")
+      flip(tab, "Long")
+    },
+  )
+
+  expect findings(tab)[..5] == ["Long", "A clean bake", "62%", "Cut 1", "25.0 mm"]
+  flipped = save_picture(tab)
+
+  // This is the burst that would have shown.
+  flip(tab, "Short")
+  expect tab.is_visible("The crust burst")
+
+  tab.click("Back to the dough")
+  tab.click("Long")
+  bake_at_once(tab)
+  expect save_picture(tab) == flipped
+}
+
+// All that the panel says at each half minute. This leaves the clock late in the rise.
+fn wind_through(tab: BrowserTab) -> List<Text> {
+  var said = pressed(tab)
+  for step in 0..=80 {
+    tab.type(clock, "{F64(step) / 2.0}")
+    said += tab.texts(css(".panel"))
+  }
+
+  tab.type(clock, "17.5")
+  said
+}
+
+test "a proof that's flipped to shows exactly what it does when it's chosen on the dough" {
+  set_time_limit(300s)
+
+  // This has an ear, and bursts at Short.
+  tab = open_design(on_oval(Design { strokes: [across(0, depth: 6, angle: 45)] }, 22, 14))
+  var expected = List<(List<Text>, List<u8>)>()
+  for proofing in Proof.all {
+    if proofing != :young { tab.click("Back to the dough") }
+    tab.click(proofing.label)
+    bake_at_once(tab)
+    if proofing == :young { tab.click("Show the crust's mesh") }
+    said = wind_through(tab)
+    wait(1s)
+    expected.push((said, save_picture(tab).body))
+  }
+
+  expect expected[0].0.any(said => said.contains("The crust burst"))
+  expect expected[0].1 != expected[1].1 and expected[1].1 != expected[2].1
+  for i, proofing in Proof.all {
+    flip(tab, proofing.label)
+    expect save_picture(tab).body == expected[i].1
+    expect wind_through(tab) == expected[i].0
+  }
+}
+
+// Which proof's loaf is on the board, for the slash at minute 40. It's none for raw dough.
+fn proofing_in_picture(tab: BrowserTab) -> Text? {
+  if is_brown_now(tab, (18, -31)) { return "Short" }
+  if is_brown_now(tab, (0, 13)) { return "Just right" }
+  if is_brown_now(tab, (0, 6)) { "Long" } else { none }
+}
+
+fn proofing_in_table(tab: BrowserTab) -> Text? {
+  match (try tab.texts(css(".blooms td:nth-child(2)")).first())[..] {
+    "33.0 mm" => "Short"
+    "30.2 mm" => "Just right"
+    "21.1 mm" => "Long"
+    else => panic("those are the slash's three widths")
+  }
+}
+
+test "however soon the next click comes, no proof's loaf or figures show under another's button" {
+  set_time_limit(300s)
+  tab = open_slash()
+  bake_at_once(tab)
+
+  // These catch the oven as it works out a bake, paints it roughly, rests, and paints it sharply.
+  for delay in [5ms, 15ms, 60ms, 145ms] {
+    for label in ["Short", "Long", "Just right"] {
+      tab.click(label)
+      always(
+        () => pressed(tab) == [label]
+          and (proofing_in_picture(tab) else label) == label
+          and (proofing_in_table(tab) else label) == label,
+        () => wait(delay),
+      )
+
+      expect delay < 60ms or (proofing_in_picture(tab) == label and proofing_in_table(tab) == label)
+    }
+  }
 }

@@ -1,5 +1,5 @@
 import test_tabs { css, open_tab, wait }
-import ../driver { bake_at_once, cut, is_brown, open_fresh_dough }
+import ../driver { bake_at_once, cut, is_brown, open_fresh_dough, save_picture }
 
 with test_tabs
 
@@ -64,15 +64,7 @@ test "a picture of the baked loaf can be saved" {
   set_time_limit(300s)
   tab = open_tab("/")
   bake_at_once(tab)
-  tab.click("Save a picture")
-
-  // Encoding takes real time, which the test's clock skips. Taking a screenshot lets some pass.
-  for _ in 0..200 {
-    if tab.downloads().is_empty() { tab.screenshot("saving") }
-  }
-
-  expect tab.downloads().size == 1
-  saved = tab.downloads()[0]
+  saved = save_picture(tab)
   expect saved.name == "rye-loaf.png" and saved.body[1..].starts_with("PNG")
   expect saved.body.be32(16) == 1296 and saved.body.be32(20) == 1080
 }
