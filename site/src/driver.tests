@@ -1,6 +1,8 @@
 // Steps for page tests. Places are in millimeters from the middle of the loaf.
 import json
-import test_tabs { BoundingBox, BrowserTab, TestColor, TestFile, css, open_blank_tab, open_tab, wait }
+import test_tabs {
+  BoundingBox, BrowserTab, TestColor, TestFile, css, open_blank_tab, open_tab, wait,
+}
 import ./scoring/design { Design }
 
 pub fn open_fresh_dough() -> BrowserTab {

@@ -1,7 +1,5 @@
 // The controls for the blade, the repeats and the dough.
-import ../scoring/design {
-  Angle, Blade, Copies, Depth, Dimension, Motif, Pairs, Shape, Side,
-}
+import ../scoring/design { Angle, Blade, Copies, Depth, Dimension, Motif, Pairs, Shape, Side }
 import ../scoring/guide
 import ../state/bench
 import ./blade_picture { BladePicture }
