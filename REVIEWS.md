@@ -42,3 +42,42 @@ These follow README.md, or it leaves them open, but each could mislead a baker.
 - **A retrace that's 2 mm off reads as two much narrower cuts.** The slash above is 30.2 mm wide at Just right, with a strain of 83%. A second pass 1 mm off gives 30.1 and 0.0 mm, at 82%. One that's 2 mm off gives 17.4 and 16.8 mm, at 72%. A hand can't tell those apart.
 - **The guide gives a tilted blade's direction only for the middle of a cut, and doesn't say so.** A ring drawn clockwise from 12:00, with its ear on the left, says "tip toward you". That's right at 6:00. At the start the tip should point away, so a baker who begins as told raises the ear on the wrong side.
 - **A short cut far from the center can have the same place for both ends.** One from (80, -9) to (80, 9) reads "Line, 1.8 cm", "From 3:00 (8.1 cm out) to 3:00 (8.1 cm out)". Only the diagram or the stencil shows which way it runs.
+
+## 2027-01-08, of 53ee74d
+
+This is a second look at the same code, in places that the review above didn't try. I drove the built page in Chromium, with phones emulated. Places are as above. I didn't try that review's bugs again, and nothing has mended them.
+
+- **One thing changed at a time.** I made about 150 bakes that varied a cut's depth, length or direction, the gap or angle between two cuts, their order, or the loaf's size. Order gave bug 2. No cut got more than 1% narrower on a bigger loaf.
+- **Large designs.** A spiral of 2 m as eight leaves baked in 3 s. The diagram and the stencil each took under a second for 240 cuts from one spot, and a table of 241 rows scrolled to its end.
+- **Two tabs.** About 3,700 random clicks, drags and keys gave no panic, and the two guides agreed at each check. Once, storage changed while a tab was baking, perhaps by the other tab's save arriving late. I then logged each tab's saves for 2,400 of those steps. It didn't recur, and no tab saved from its oven.
+- **Also tried, with no fault found.** Odd entries for a size, damaged stored designs, blocked storage, no workers, losing the network after loading, serving from a folder, printing to PDF in dark mode, dragging with text selected, and the shortcuts after the focused button has gone.
+
+### Bugs, worst first
+
+**1. A classic whose cuts are unchanged can count as your own, and erase the design that was kept.**
+
+- Input: on fresh dough, cut from (-60, y) to (60, y) for y = -40, 0 and 40. Click Cross, which keeps those three cuts. Tap (0, 60) to light cut 1, tilt Angle, click "The right", and put Angle back to 90°. Click Laurel, and then "Bring back my design".
+- Right answer: the three cuts. README.md says that a design isn't your own if its cuts are "exactly a classic's". These are: the guide and the bake's figures match Cross's word for word, and neither "Ear on" button is pressed. The three cuts do come back if Angle alone is moved and put back.
+- What it did: it brought back Cross's 46 cuts, with no warning. The three cuts were nowhere in storage, so a reload lost them for good.
+- Also: the same happens if you make cut 1 a Leaf, move Veins, and go back to Line at 10 mm.
+
+**2. Of two like cuts that cross, the table calls whichever was drawn first much the wider.**
+
+- Input: on a fresh round of 20 cm at Just right, with the starting blade of 10 mm upright, cut from (-80, -20) to (80, 20), and then from (-80, 20) to (80, -20). Bake to minute 40. Start again, and make the same two cuts in the other order.
+- Right answer: about the same width for both, in either order. They're mirror images, and their arms are painted alike. Which line blooms wider is what SPEC.md says the page is for. README.md favors the first pass only for a second pass through a cut, and these cross at 28°, with their ends 4 cm apart.
+- What it did: the first order gave 28.5 and 17.7 mm. The other gave 28.6 and 18.7 mm, so the narrow cut had become the wide one. The strain was 54% both times.
+- Also: with ends at y = ±10, it's 30.6 and 17.5 mm. With ±30, it's 24.4 and 18.4 mm. Even at right angles, the first leads by about 1.5 mm.
+
+**3. On a small phone held sideways, you can hardly scroll to any control, and trying cuts the loaf.**
+
+- Input: open the page on a touch screen of 667 × 375, and swipe up to reach "Bake it", which is 711 pixels down.
+- Right answer: the board fits on the screen, or there's room beside it to scroll by. At 844 × 390 there is such room.
+- What it did: the board was 640 × 533, with no control in view. Four swipes up the middle scrolled nothing, and added four cuts to the saved design, with Undo out of reach too. A swipe on the title moved the page by 44 pixels at most. With the page scrolled 150 pixels down, only a swipe within about 3 pixels of the screen's side moved it. A screen of 640 × 360 sticks too. Turning the phone upright is the way out.
+
+### For the owner to decide
+
+These follow README.md, or it leaves them open.
+
+- **On a phone, a tap that slips by 4 pixels makes a cut.** At 390 pixels wide, that's 5 mm of a 30 cm round. A tap on a cut that slipped 3 pixels lit it. One that slipped 4 added "Line, 0.5 cm · 10 mm deep", which is hard to see there. By README.md's rule, that would also make a classic your own work, to be kept in place of your real design.
+- **A second pass can take an ear away, or fail to raise one.** From (-80, 0) to (80, 0), a cut of 12 mm at 30° has a 10 mm ear. Go over it upright at 11 mm, and both rows say "none". An upright 8 mm and then 9 mm at 30° gives no ear, but the other order gives one of 8 mm.
+- **Copies on an oval aren't the same size or shape.** On one of 36 × 10 cm, a leaf along its length with four copies has stems of 11.7, 3.3, 11.7 and 3.3 cm. The two short leaves are stretched sideways into the others. README.md calls them only "copies around the loaf".
