@@ -23,6 +23,12 @@ pub fn open_design(design: Design) -> BrowserTab {
   tab
 }
 
+pub fn open_three_cuts() -> BrowserTab {
+  tab = open_fresh_dough()
+  for y in [-40, 0, 40] { cut(tab, (-60, y), (60, y)) }
+  tab
+}
+
 pub fn summary(tab: BrowserTab) -> Text { tab.texts(css(".summary"))[0] }
 
 // The board is 324 mm wide, or more in proportion to a loaf that's over 26 × 20 cm.

@@ -1,6 +1,8 @@
 import json
 import test_tabs { css, open_tab }
-import ../driver { bake_at_once, cut, open_design, open_fresh_dough, set_size, titles }
+import ../driver {
+  bake_at_once, cut, open_design, open_fresh_dough, open_three_cuts, set_size, tap, titles,
+}
 import ../scoring/design { Design }
 import ../scoring/samples { across, line }
 
@@ -25,6 +27,37 @@ test "the baker's design outlasts the classics and a reload, with its loaf and p
   expect titles(tab) == ["Line, 12.0 cm"]
   tab.click("Undo")
   expect tab.texts(css(".summary")) == ["Oval loaf, 26 × 16 cm · Proof: Short · 0 cuts"]
+}
+
+test "a classic that's changed and changed back doesn't take the place of the baker's design" {
+  set_time_limit(120s)
+  tab = open_three_cuts()
+  tab.click("Cross")
+  tap(tab, (0, 60))
+  if each(true, false) {
+    tab.type("Angle", "45")
+    tab.click("The right")
+    tab.type("Angle", "90")
+  } else {
+    tab.click("Leaf")
+    tab.type("Veins", "8")
+    tab.click("Line")
+    tab.type("Depth", "10")
+  }
+
+  for label in ["Laurel", bring_back] { tab.click(label) }
+  expect titles(tab) == List.filled(3, "Line, 12.0 cm")
+}
+
+test "a classic with a cut that's left tilted is the baker's design" {
+  set_time_limit(120s)
+  tab = open_three_cuts()
+  tab.click("Cross")
+  tap(tab, (0, 60))
+  tab.type("Angle", "45")
+  for label in ["The right", "Laurel", bring_back] { tab.click(label) }
+  expect titles(tab).size == 46
+  expect tab.texts(css(".grip"))[0] == "10 mm deep, blade at 45°, tip to your left"
 }
 
 test "bringing back a design keeps the baker's work that was on the board" {
