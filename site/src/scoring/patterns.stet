@@ -1,4 +1,5 @@
 // Classic designs to start from. Places are in hundredths of the way from the middle to the edge.
+import ./cuts { Cut, cuts_of }
 import ./design { Blade, Copies, Design, Motif, Pairs, Spot, Stroke, Style }
 
 const curve_steps = 30
@@ -16,9 +17,24 @@ pub fn Pattern.design(self) -> Design {
   Design { shape: if self == :batard { :oval } else { :round }, strokes: @strokes() }
 }
 
-// A classic is still a classic on another loaf, at another size or with another proof.
+// A classic is still a classic on another loaf, at another size or with another proof. It's known
+// by its cuts, since a line also remembers settings that it isn't using.
 pub fn is_own_work(design: Design) -> Bool {
-  not design.strokes.is_empty() and Pattern.all.all(pattern => pattern.strokes() != design.strokes)
+  cuts = cuts_as_made(design)
+  not cuts.is_empty()
+    and Pattern.all.all(
+      pattern => cuts_as_made(Design { ..design, strokes: pattern.strokes() }) != cuts
+    )
+}
+
+// An upright blade leaves no flap, whichever side was chosen for one.
+fn cuts_as_made(design: Design) -> List<Cut> {
+  var cuts = cuts_of(design)
+  for edit cut in cuts {
+    if cut.blade.is_upright() { cut.blade.flap = :left }
+  }
+
+  cuts
 }
 
 fn Pattern.strokes(self) -> List<Stroke> {
