@@ -1,5 +1,5 @@
 import json
-import test_tabs { css, open_tab }
+import test_tabs { BrowserTab, css, open_tab }
 import ../driver {
   bake_at_once, cut, open_design, open_fresh_dough, open_three_cuts, set_size, tap, titles,
 }
@@ -9,6 +9,7 @@ import ../scoring/samples { across, line }
 with test_tabs
 
 const bring_back = "Bring back my design"
+const no_room = "This browser has no room to keep your design, so it stays on the board."
 
 test "the baker's design outlasts the classics and a reload, with its loaf and proof" {
   set_time_limit(120s)
@@ -189,7 +190,7 @@ test "with no room for a second copy, the baker's design is kept or else stays o
   // Uncut dough fits in what's left, but a classic doesn't.
   tab.click("Cross")
   expect titles(tab).size == 20
-  expect tab.is_visible("This browser has no room to keep your design, so it stays on the board.")
+  expect tab.is_visible(no_room)
   tab.reload()
   tab.click("Fresh dough")
   tab.reload()
@@ -210,7 +211,24 @@ test "undoing a swap doesn't save over a design that there's no room to keep" {
   tab.store(:local, "kept", none)
   tab.store(:local, "filler", "x".repeat(quota - large.size - 200))
   tab.click("Undo")
-  expect tab.is_visible("This browser has no room to keep your design, so it stays on the board.")
+  expect tab.is_visible(no_room)
   tab.reload()
   expect titles(tab).size == 20
+}
+
+fn fill_storage(tab: BrowserTab, leaving: Int) {
+  used = tab.stored_keys(:local).sum(key => key.size + (tab.stored(:local, key)?.size else 0))
+  tab.store(:local, "filler", "x".repeat(quota - used - "filler".size - leaving))
+}
+
+test "a classic that there's no room for is no step for Undo or Redo" {
+  set_time_limit(120s)
+  tab = open_three_cuts()
+  fill_storage(tab, 300)
+  tab.click("Cross")
+  expect tab.is_visible(no_room) and tab.is_disabled("Redo")
+  tab.press("ctrl+shift+z")
+  is_undone = each(false, true)
+  if is_undone { tab.click("Undo") } else { tab.reload() }
+  expect titles(tab) == List.filled(if is_undone { 2 } else { 3 }, "Line, 12.0 cm")
 }
