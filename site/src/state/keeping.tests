@@ -1,4 +1,5 @@
 import json
+import random
 import test_tabs { BrowserTab, css, open_tab }
 import ../driver {
   bake_at_once, cut, open_design, open_fresh_dough, open_three_cuts, set_size, tap, titles,
@@ -216,6 +217,7 @@ test "undoing a swap doesn't save over a design that there's no room to keep" {
   expect titles(tab).size == 20
 }
 
+// The test browser itself uses about 110 of the characters that are left.
 fn fill_storage(tab: BrowserTab, leaving: Int) {
   used = tab.stored_keys(:local).sum(key => key.size + (tab.stored(:local, key)?.size else 0))
   tab.store(:local, "filler", "x".repeat(quota - used - "filler".size - leaving))
@@ -231,4 +233,54 @@ test "a classic that there's no room for is no step for Undo or Redo" {
   is_undone = each(false, true)
   if is_undone { tab.click("Undo") } else { tab.reload() }
   expect titles(tab) == List.filled(if is_undone { 2 } else { 3 }, "Line, 12.0 cm")
+}
+
+fn expect_alike(tab: BrowserTab, other: BrowserTab) {
+  for label in ["Undo", "Redo"] { expect tab.is_disabled(label) == other.is_disabled(label) }
+  expect tab.is_visible(bring_back) == other.is_visible(bring_back)
+  expect titles(tab) == titles(other)
+  for key in ["design", "kept"] { expect tab.stored(:local, key) == other.stored(:local, key) }
+}
+
+type Move = draw | draw_unsaved | undo | redo
+
+fn make(move: Move, tab: BrowserTab) {
+  match move {
+    :draw => cut(tab, (0, -40), (0, 40))
+    :draw_unsaved => {
+      fill_storage(tab, 150)
+      cut(tab, (0, -40), (0, 40))
+      tab.store(:local, "filler", none)
+    }
+    :undo => tab.press("ctrl+z")
+    :redo => tab.press("ctrl+shift+z")
+  }
+}
+
+test "after a refusal, the page goes on just like one where nothing was tried" {
+  set_time_limit(300s)
+  (seed, kept) = each((0, none), (1, some(json.encode(Design { strokes: [across(30)] }))))
+  (tried, untried) = (open_tab("/"), open_tab("/", browser: "other"))
+  for tab in [tried, untried] {
+    tab.resize(1280, 900)
+    tab.store(:local, "design", json.encode(Design { strokes: List.filled(6, across(0)) }))
+    tab.store(:local, "kept", kept)
+  }
+
+  var moves: List<Move> = [:draw, :draw_unsaved, :undo, :undo, :redo, :redo]
+  var dice = random.new(u64(seed))
+  dice.shuffle(edit moves)
+  for move in [Move.draw, :draw, :undo, :redo].list() + moves {
+    for tab in [tried, untried] { make(move, tab) }
+    fill_storage(tried, 150)
+    tried.click("Cross")
+    expect tried.is_visible(no_room)
+    tried.store(:local, "filler", none)
+    expect_alike(tried, untried)
+  }
+
+  if kept is not none {
+    tried.click(bring_back)
+    expect tried.stored(:local, "design") == kept
+  }
 }
