@@ -20,10 +20,10 @@ const config = site.Config {
 // one, and none of them works the oven's door. List no function here, since the oven could then
 // call it too.
 claim never uses bench.save except [ScoringPanel, ScoringBar, Shortcuts, board.Canvas]
-claim never uses bench.keep except [ScoringPanel, ScoringBar, Shortcuts]
+claim never uses bench.keep_and_replace except [ScoringPanel, ScoringBar, Shortcuts]
 claim never uses baking.start except [OvenDoor]
 claim never uses baking.stop except [OvenDoor]
-claim never uses Storage.set except [bench.save, bench.keep]
+claim never uses Storage.set except [bench.save, bench.keep_and_replace]
 
 type Command = undo | redo | remove | let_go
 

@@ -57,11 +57,28 @@ fn save(changed: Fitting, _: OutOfOven) {
   if @kept.has_failed { @kept.set(@kept.value) }
 }
 
-fn keep(replaced: Fitting, _: OutOfOven) {
+// Keeps the design that's on the board, and saves the next one in its place. If there's room for
+// that one but not for both, this leaves everything as it was, and returns false.
+fn keep_and_replace(own: Fitting, next: Fitting, out_of_oven: OutOfOven) -> Bool {
   // Browsing the classics never disturbs what's kept.
-  proved require is_own_work(replaced.design)
+  proved require is_own_work(own.design)
 
-  @kept.set(replaced.design)
+  // The next design may free some room, so the only way to tell is to try.
+  (was_stored, was_kept) = (Storage.get(:local, "design"), copy @kept.value)
+  @kept.set(own.design)
+  save(next, out_of_oven)
+  if not @kept.has_failed or @saved.has_failed { return true }
+
+  // The only stored copy has been saved over. It goes back first, so that nothing takes its room,
+  // and then the board, which may have later changes that didn't fit.
+  if was_stored is some(text) and read_design(text) is some(stored) {
+    save(known_to_fit(stored), out_of_oven)
+  }
+
+  save(own, out_of_oven)
+  @kept.set(was_kept)
+  toasts.show("This browser has no room to keep your design, so it stays on the board.")
+  false
 }
 
 // Another tab has changed the design, and Undo mustn't erase its work.
@@ -70,7 +87,7 @@ fn forget_past() {
   select(none)
 }
 
-fn change(make_change: fn(edit Design), keeps_selection: Bool = false, is_swap: Bool = false) {
+fn change(make_change: fn(edit Design), keeps_selection: Bool = false) {
   out_of_oven = baking.check_out_of_oven() else return
   if not keeps_selection { select(none) }
   var changed = copy @design
@@ -85,7 +102,7 @@ fn change(make_change: fn(edit Design), keeps_selection: Bool = false, is_swap: 
     @history.record(Version { design: @design, follows_swap: @follows_swap })
   }
 
-  @follows_swap = is_swap
+  @follows_swap = false
   @is_step_open = keeps_selection
   save(fitting, out_of_oven)
 }
@@ -94,11 +111,14 @@ pub fn add(strokes: [Stroke]) { change(it => it.add(strokes)) }
 
 // Puts a whole design on the board, and keeps what was there if it's the baker's own.
 fn start_over(next: Design) {
+  if next == @design or not is_own_work(@design) { return change(it => it = next) }
   out_of_oven = baking.check_out_of_oven() else return
-  replaces_own_work = next != @design and is_own_work(@design)
-  if replaces_own_work { keep(known_to_fit(@design), out_of_oven) }
-  change(it => it = next, is_swap: replaces_own_work and is_own_work(next))
-  if replaces_own_work and has_lost_kept_copy() { stay_on_board(:back, out_of_oven) }
+  before = Version { design: @design, follows_swap: @follows_swap }
+  select(none)
+  if keep_and_replace(known_to_fit(before.design), known_to_fit(next), out_of_oven) {
+    @history.record(before)
+    @follows_swap = is_own_work(next)
+  }
 }
 
 pub fn clear() { start_over(Design { ..@design, strokes: [] }) }
@@ -147,21 +167,24 @@ pub fn redo_change() { retrace(:forward, :back) }
 
 fn retrace(way: Way, opposite: Way) {
   // Any step but a swap changes only the board.
-  claim before keep(_, _) { walk_history(way) returned some(Step { is_swap: true, .. }) }
+  claim before keep_and_replace(_, _, _) { walk_history(way, _) returned some(Step { is_swap: true, .. }) }
 
   out_of_oven = baking.check_out_of_oven() else return
   select(none)
-  step = walk_history(way) else return
-  if step.is_swap { keep(known_to_fit(step.leaving), out_of_oven) }
-  save(known_to_fit(step.arriving), out_of_oven)
-  if step.is_swap and has_lost_kept_copy() { stay_on_board(opposite, out_of_oven) }
+  step = walk_history(way, @design) else return
+  arriving = known_to_fit(step.arriving)
+  if not step.is_swap {
+    save(arriving, out_of_oven)
+  } else if not keep_and_replace(known_to_fit(step.leaving), arriving, out_of_oven) {
+    _ = walk_history(opposite, step.arriving)
+  }
 }
 
 // What one step through the history does to the board.
 data Step { leaving: Design, arriving: Design, is_swap: Bool }
 
-fn walk_history(way: Way) -> Step? {
-  leaving = Version { design: @design, follows_swap: @follows_swap }
+fn walk_history(way: Way, from: Design) -> Step? {
+  leaving = Version { design: from, follows_swap: @follows_swap }
   var arriving = copy leaving
   has_moved = if way == :back { @history.undo(edit arriving) } else { @history.redo(edit arriving) }
   if not has_moved { return none }
@@ -172,17 +195,6 @@ fn walk_history(way: Way) -> Step? {
   Step { leaving: leaving.design, arriving: arriving.design, is_swap }
 }
 
-// Whether the only stored copy of the design that was just kept has been saved over.
-fn has_lost_kept_copy() -> Bool { @kept.has_failed and not @saved.has_failed }
-
-// Takes back the step that did that. The board is saved first, so that nothing takes its room.
-fn stay_on_board(way_back: Way, out_of_oven: OutOfOven) {
-  step = walk_history(way_back) else panic("a step has just been taken")
-  save(known_to_fit(step.arriving), out_of_oven)
-  if step.is_swap { keep(known_to_fit(step.leaving), out_of_oven) }
-  toasts.show("This browser has no room to keep your design, so it stays on the board.")
-}
-
 fn known_to_fit(version: Design) -> Fitting {
-  check_fit(version) catch _ { panic("every design that has been on the board fitted") }
+  check_fit(version) catch _ { panic("the classics fit, and so does all that has been stored") }
 }

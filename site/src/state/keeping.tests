@@ -212,7 +212,7 @@ test "undoing a swap doesn't save over a design that there's no room to keep" {
   tab.store(:local, "kept", none)
   tab.store(:local, "filler", "x".repeat(quota - large.size - 200))
   tab.click("Undo")
-  expect tab.is_visible(no_room)
+  expect tab.is_visible(no_room) and tab.is_enabled("Undo") and tab.is_disabled("Redo")
   tab.reload()
   expect titles(tab).size == 20
 }
@@ -239,7 +239,11 @@ fn expect_alike(tab: BrowserTab, other: BrowserTab) {
   for label in ["Undo", "Redo"] { expect tab.is_disabled(label) == other.is_disabled(label) }
   expect tab.is_visible(bring_back) == other.is_visible(bring_back)
   expect titles(tab) == titles(other)
-  for key in ["design", "kept"] { expect tab.stored(:local, key) == other.stored(:local, key) }
+  expect tab.stored(:local, "design") == other.stored(:local, "design")
+
+  // Uncut dough stands for no kept design.
+  uncut = json.encode(Design {})
+  expect (tab.stored(:local, "kept") else uncut) == (other.stored(:local, "kept") else uncut)
 }
 
 type Move = draw | draw_unsaved | undo | redo
