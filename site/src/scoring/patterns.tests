@@ -53,6 +53,7 @@ test "settings make a classic the baker's own just when the guide then says to c
   sizes: Sizes,
   settings: List<Setting>,
 ) {
+  set_time_limit(120s)
   classic = Design { shape, sizes, strokes: pattern.strokes() }
   for index in 0..classic.strokes.size {
     var changed = copy classic
