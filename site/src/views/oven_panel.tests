@@ -46,6 +46,36 @@ test "a line that's cut there and back is one gash in the table" {
   expect tab.texts(css(".blooms td:nth-child(4)")) == ["100%", "0%"]
 }
 
+test "two mirror images that cross read alike in the table, whichever was drawn first" {
+  set_time_limit(120s)
+  (y, strain) = each((20, "54%"), (10, "61%"))
+  [falling, rising] = [y, -y].map(first => {
+    tab = open_fresh_dough()
+    for end in [first, -first] { cut(tab, (-80, -end), (80, end)) }
+    bake_at_once(tab)
+    expect tab.texts(css("#strain strong")) == [strain]
+    widths = tab.texts(css(".blooms td:nth-child(2)")).map(cell => number_in(cell))
+    tab.close()
+    widths
+  }) else panic("there are two orders")
+
+  expect falling[0].is_near(falling[1], 2.0) and rising[0].is_near(rising[1], 2.0)
+  expect falling[0].is_near(rising[1], 0.5) and falling[1].is_near(rising[0], 0.5)
+}
+
+test "a retraced gash and Harvest's ear keep their figures" {
+  set_time_limit(120s)
+  tab = open_fresh_dough()
+  tab.type("Depth", "8")
+  for _ in 0..2 { cut(tab, (-80, 0), (80, 0)) }
+  bake_at_once(tab)
+  figures = css("#strain strong, .blooms td:nth-child(2)")
+  expect tab.texts(figures) == ["83%", "30.2 mm", "0.0 mm"]
+  for label in ["Back to the dough", "Harvest"] { tab.click(label) }
+  bake_at_once(tab)
+  expect tab.texts(figures)[..2] == ["69%", "27.3 mm"]
+}
+
 test "an uncut loaf bursts, and its strain nears the limit just before" {
   set_time_limit(120s)
   tab = open_fresh_dough()
