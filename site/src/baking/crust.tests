@@ -1,8 +1,10 @@
 import math
 import random
 import ../scoring/cuts { cuts_of }
-import ../scoring/design { Design, Shape, Sizes, Stroke, Style }
+import ../scoring/design { Design, Shape, Sizes, Stroke, Style, Trail }
+import ../scoring/geometry { Point, point, turned }
 import ../scoring/samples { across, line, through, usual_oval, usual_round }
+import ../scoring/tracing { trails_of }
 import ./opening { Opening }
 
 // How wide each cut is along its length after a usual rise, if the crust holds.
@@ -108,6 +110,78 @@ test "a gash that's retraced by hand isn't measured twice" {
   (first, second) = (line((-x, -y), (x, y)), line((x + miss, y - miss), (other_miss - x, -y)))
   expect 0.95 < total_opening([first, second]) / total_opening([first]) < 1.2
   expect (widths([first, second]).max() else 0.0) > 0.75 * widths([first])[0]
+}
+
+// A drag that passes through `at` on this bearing, and bends by `bend` degrees a centimeter.
+fn arc(at: Point, degrees: F64, bend: F64, reach: Int, style: Style) -> Stroke {
+  track = List.filled_by(2 * reach + 1, i => {
+    along = F64(i - reach)
+    at + turned(point(along, 0.0), (degrees + bend * along / 20.0).to_radians())
+  })
+
+  Stroke { trail: trails_of(usual_round, track)[0], style }
+}
+
+// How wide each cut opens, and over what area.
+fn readings(strokes: [Stroke]) -> List<(F64, F64)> {
+  cuts = cuts_of(Design { strokes })
+  crust = Crust.scored(usual_round, cuts)
+  List.filled_by(cuts.size, i => {
+    opening = Opening.of_cut(crust, i, cuts[i].path)
+    widest = opening.sections.map(section => section.gap).max() else 0.0
+    (widest * crust.tension(1.0), opening.area * crust.tension(1.0))
+  })
+}
+
+test "the order of cuts that cross changes no cut's width or area" {
+  set_time_limit(120s)
+  var dice = random.new(u64(each(0..24)))
+  at = point(dice.float() - 0.5, dice.float() - 0.5) * 50.0
+  (depth, bend) = (5 + dice.below(9), F64(dice.below(2)) * 5.0)
+  var degrees = 180.0 * dice.float(), strokes = List<Stroke>()
+  for _ in 0..2 + dice.below(2) {
+    blade = Blade { depth: depth + dice.below(2), angle: 90 - 30 * dice.below(2) }
+    strokes.push(arc(at, degrees, bend, 40 + dice.below(20), Style { blade }))
+    degrees += 11.0 + 70.0 * dice.float().powi(2)
+  }
+
+  (drawn, reversed) = (readings(strokes), readings(strokes.reversed()).reversed())
+  for i, (width, area) in drawn {
+    expect width.is_near(reversed[i].0, 0.01) and area.is_near(reversed[i].1, 0.01)
+  }
+}
+
+test "mirror images that cross at the center read alike, at any angle from 10°" {
+  set_time_limit(120s)
+  style = Style { blade: Blade { depth: each(5, 10, 15) } }
+  half_angle = each(5.2, 9.0, 20.0, 30.0, 45.0, 60.0, 75.0, 84.8)
+  mirrored = [half_angle, -half_angle].map(degrees => arc(Point.zero(), degrees, 0.0, 80, style))
+  [first, second] = widths(mirrored) else panic("two cuts")
+  expect first.is_near(second, 2.0)
+}
+
+test "a scratch stays fine where it crosses a deep cut" {
+  scratch = arc(Point.zero(), each(11.0, 30.0, 90.0), 0.0, 60, Style { blade: Blade { depth: 2 } })
+  [deep, fine] = widths([across(0), scratch]) else panic("two cuts")
+  expect deep > 30.0 and fine < 1.5
+}
+
+test "two cuts that meet at under 10° are one gash there, which is listed under the first" {
+  slanted = arc(Point.zero(), 9.5, 0.0, 60, Style {})
+  [first, second] = widths(each([across(0), slanted], [slanted, across(0)])) else panic("two cuts")
+  expect second < 0.7 * first
+}
+
+test "a second pass adds nothing along a curve or a loop, or where another cut crosses it" {
+  set_time_limit(120s)
+  first = each(
+    arc(Point.zero(), 20.0, 10.0, 60, Style {}),
+    through([(-60, -20), (40, 30), (40, -30), (-60, 20)]),
+  )
+  back = Stroke { trail: Trail.of(first.trail.reversed()) else panic("it has two ends") }
+  once = widths([first, across(0)])
+  twice = widths([first, across(0), each(first, back)])
+  expect twice[0].is_near(once[0], 0.01) and twice[1].is_near(once[1], 0.01) and twice[2] == 0.0
 }
 
 test "a drag that doubles back cuts the crust as its passes would, one by one" {
