@@ -1,9 +1,9 @@
 // The crust of one loaf: which of its springs are whole, and how strained they are.
-import math { pi }
+import math { pi, sum_of }
 import ../scoring/cuts { Cut }
 import ../scoring/design { Blade, Sizes }
 import ../scoring/footprint { Footprint }
-import ../scoring/geometry { Point, length, swings }
+import ../scoring/geometry { Point, length, resampled, swings }
 import ./balance
 import ./mesh { Crossing, Mesh, spacing }
 import ./tear { Tear }
@@ -32,9 +32,16 @@ const tear_depth = 8.0
 // depth, which is less than one step of the blade's setting.
 const clearly_deeper = 1.1
 
-// A seam is a cut or a tear. The cuts are counted first, and then the tears as they start. An open
-// spring is still held by the dough beneath, which gives as much as `slack` mm of crust would.
-pub type Link = whole | open(seam: Int, slack: F64)
+// Two cuts cross if they meet at this many degrees or more. Otherwise one retraces the other.
+const least_crossing = 10.0
+
+// One seam's way through a spring. A seam is a cut or a tear. The cuts are counted first, and then
+// the tears as they start. An open spring is still held by the dough beneath, which gives as much
+// as `slack` mm of crust would. Only a cut's slit has a heading.
+pub data Slit { seam: Int, slack: F64, heading: Point = Point.zero() }
+
+// A spring has several slits where cuts cross, and is as slack as the deepest leaves it.
+pub type Link = whole | open(slack: F64, slits: List<Slit>)
 
 pub type Crust {
   pub readonly mesh: Mesh,
@@ -72,50 +79,66 @@ fn bulk(footprint: Footprint) -> F64 {
   if footprint.shape == :oval { area * longer.sqrt() } else { area }
 }
 
-// A spring is as slack as the deepest pass left it. But where two cuts run together, one of them
-// has all the springs that they share, or their one gash would be measured twice. That's the first,
-// unless the second is deeper there on the whole.
+// Cuts that cross each have their own slit, so their order doesn't matter. But where two run
+// together, one of them has all the slits that they share, or their one gash would be measured
+// twice. That's the first, unless the second is deeper there on the whole.
 fn Crust.score(edit self, cut: Cut) {
   seam = @cut_crossings.size
   nicks = nicks_of(@mesh, cut)
   var lead_over = Map<Int, F64>()
   for nick in nicks {
-    if @links[nick.spring] is :open(owner, slack) {
-      lead_over.get_or_insert(owner, 0.0) += nick.slack - clearly_deeper * slack
+    if @links[nick.spring].slits().first_where(slit => nick.retraces(slit)) is some(slit) {
+      lead_over.get_or_insert(slit.seam, 0.0) += nick.slack - clearly_deeper * slit.slack
     }
   }
 
   for nick in nicks {
-    @links[nick.spring] = match @links[nick.spring] {
-      :whole => :open(seam, nick.slack)
-      :open(owner, slack) => {
-        takes_over = lead_over.get(owner) is some(lead) and lead > 0.0
-        :open(if takes_over { seam } else { owner }, max(slack, nick.slack))
-      }
+    var slits = @links[nick.spring].slits().list()
+    if slits.find_where(slit => nick.retraces(slit)) is some(index) {
+      edit slit = slits[index]
+      if lead_over.get(slit.seam) is some(lead) and lead > 0.0 { slit.seam = seam }
+      slit.slack = max(slit.slack, nick.slack)
+    } else {
+      slits.push(Slit { seam, slack: nick.slack, heading: nick.heading })
     }
+
+    @links[nick.spring] = :open(max(@links[nick.spring].slack(), nick.slack), slits)
   }
 
   @cut_crossings.push(nicks.map(nick => Crossing { spring: nick.spring, along: nick.along }))
 }
 
 // What one cut does to a spring that it crosses.
-data Nick { spring: Int, along: F64, slack: F64 }
+data Nick { spring: Int, along: F64, slack: F64, heading: Point }
+
+fn Nick.retraces(self, slit: Slit) -> Bool {
+  @heading.cross(slit.heading).abs() < least_crossing.to_radians().sin()
+}
 
 fn nicks_of(mesh: Mesh, cut: Cut) -> List<Nick> {
   var nicks = List<Nick>(), traveled = 0.0
   for swing in swings(cut.path) {
-    span = length(swing)
+    (span, marks) = (length(swing), resampled(swing, 0.5))
     for crossing in mesh.crossings(swing) {
       // The hand moves through an arc, so a swing has its full depth only in the middle.
       depth = depth_reached(cut.blade) * (pi * crossing.along / span).sin().abs().pow(0.6)
       slack = slack_for(depth, min(crossing.along, span - crossing.along))
-      nicks.push(Nick { spring: crossing.spring, along: traveled + crossing.along, slack })
+      heading = steady_heading(marks, crossing.along / span)
+      nicks.push(Nick { spring: crossing.spring, along: traveled + crossing.along, slack, heading })
     }
 
     traveled += span
   }
 
   nicks.sorted_by(nick => nick.along)
+}
+
+// The way that a path runs over a centimeter, so that a wobble doesn't make a retrace a crossing.
+// `marks` are half a millimeter apart along it.
+fn steady_heading(marks: [Point], fraction: F64) -> Point {
+  last = marks.size - 1
+  middle = (fraction * F64(last)).round().to_int_clamped(0, last)
+  (marks[min(middle + 10, last)] - marks[max(middle - 10, 0)]).normalize_or_zero()
 }
 
 // A tilted blade spends some of its depth going sideways.
@@ -128,10 +151,31 @@ fn slack_for(depth: F64, distance_from_end: F64) -> F64 {
   0.22 * (0.55 * distance_from_end + 0.8).clamp(0.0, depth).powi(3)
 }
 
-pub fn Link.belongs_to(self, seam: Int) -> Bool { self is :open(owner, _) and owner == seam }
+fn Link.torn(seam: Int, slack: F64) -> Link { :open(slack, [Slit { seam, slack }]) }
+
+pub fn Link.slits(self) -> [Slit] {
+  if self is :open(_, slits) { slits } else { [] }
+}
 
 fn Link.slack(self) -> F64 {
-  if self is :open(_, slack) { slack } else { 0.0 }
+  if self is :open(slack, _) { slack } else { 0.0 }
+}
+
+// How much of a spring's gap counts toward a seam's width. Where like cuts cross, each is as wide
+// as the hole that they make, but a scratch is no wider for running through a deep cut.
+pub fn Link.part_of_gap(self, seam: Int) -> F64 {
+  var own = 0.0
+  for slit in @slits() {
+    if slit.seam == seam { own = max(own, slit.slack) }
+  }
+
+  if own == 0.0 { 0.0 } else { own / @slack() }
+}
+
+// The seams' parts of a spring's area add up to the whole, so none of it is counted twice.
+pub fn Link.part_of_area(self, seam: Int) -> F64 {
+  own = sum_of(@slits(), slit => if slit.seam == seam { slit.slack } else { 0.0 })
+  if own == 0.0 { 0.0 } else { own / sum_of(@slits(), slit => slit.slack) }
 }
 
 fn Link.stiffness(self) -> F64 { spacing / (spacing + @slack()) }
@@ -231,13 +275,14 @@ fn Crust.tear(edit self, spring: Int) {
   index = @tears.find_where(tear => tear.reaches(at)) else @tears.size
   if index == @tears.size { @tears.push(Tear.across(at, @mesh.springs[spring].heading)) }
   @tears[index].add(spring, at)
-  @links[spring] = :open(@cut_crossings.size + index, 0.0)
+  seam = @cut_crossings.size + index
+  @links[spring] = Link.torn(seam, 0.0)
 
   // A tear deepens behind its tips as they run on.
   for torn in @tears[index].springs {
-    if @links[torn] is :open(seam, _) {
+    if @links[torn] is :open(_, _) {
       from_tip = @tears[index].distance_from_tip(@mesh.middle(torn))
-      @links[torn] = :open(seam, slack_for(tear_depth, from_tip + 2.0 * spacing))
+      @links[torn] = Link.torn(seam, slack_for(tear_depth, from_tip + 2.0 * spacing))
     }
   }
 }

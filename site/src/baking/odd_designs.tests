@@ -16,8 +16,8 @@ import ./report
 // Scoring could otherwise open the crust anywhere, and no claim on tearing would notice.
 fn expect_open_only_where_cut(bake: Bake) {
   for spring, link in Crust.scored(footprint_of(bake.design), bake.cuts).links {
-    if link is :open(seam, _) {
-      expect distance_to_path(bake.cuts[seam].path, bake.mesh.middle(spring)) < 1.26
+    for slit in link.slits() {
+      expect distance_to_path(bake.cuts[slit.seam].path, bake.mesh.middle(spring)) < 1.26
     }
   }
 }

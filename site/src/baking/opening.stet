@@ -35,7 +35,7 @@ pub fn Opening.of_tear(crust: Crust, seam: Int, tear: Tear) -> Opening {
 fn area_of(crust: Crust, seam: Int, springs: [Int]) -> F64 {
   var area = 0.0
   for spring in Set.of(springs) {
-    if crust.links[spring].belongs_to(seam) { area += crust.area(spring) }
+    area += crust.area(spring) * crust.links[spring].part_of_area(seam)
   }
 
   area
@@ -69,7 +69,7 @@ fn section_at(crust: Crust, seam: Int, springs: [Int], at: Point, left: Point) -
     // counts as shut here, since its gap is measured there.
     squareness = spring.heading.dot(left).abs()
     gap_weight += squareness * squareness * weight
-    if crust.links[index].belongs_to(seam) { gap += crust.gap(index) * squareness * weight }
+    gap += crust.gap(index) * crust.links[index].part_of_gap(seam) * squareness * weight
   }
 
   Section { at, shift: shift / shift_weight, gap: gap / gap_weight }
