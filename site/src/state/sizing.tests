@@ -1,5 +1,5 @@
 import json
-import test_tabs { css, open_blank_tab, open_tab }
+import test_tabs { BrowserTab, css, open_blank_tab, open_tab, wait }
 import ../driver { cut, open_design, open_fresh_dough, set_size, summary, tap, titles }
 import ../scoring/design { Design, Style }
 import ../scoring/samples { line, on_round }
@@ -127,4 +127,43 @@ test "deleting a digit of the size doesn't remove the cut that's lit" {
   tap(tab, (0, 0))
   for key in ["backspace", "delete"] { tab.press_in("Diameter", key) }
   expect titles(tab) == ["Line, 12.0 cm"]
+}
+
+fn open_with_wheat_lit() -> BrowserTab {
+  tab = open_tab("/")
+  tab.resize(1280, 900)
+  tap(tab, (2, 70))
+  expect tab.texts(css("#style-title")) == ["Cuts 2–18"]
+  tab
+}
+
+test "two clicks on the diameter's up arrow add two centimeters, with a wheat ear lit" {
+  set_time_limit(120s)
+  tab = open_with_wheat_lit()
+  field = tab.bounding_box("Diameter")
+  tab.point_at("Diameter", field.width - 18.0, field.height / 2.0 - 4.0)
+  tab.double_click("Diameter")
+  expect summary(tab).contains("22 × 22 cm · Proof: Just right")
+}
+
+test "a click that enters a typed size isn't lost, and each is a step for Undo" {
+  set_time_limit(120s)
+  (label, clicked) = each(
+    ("Long", "Round loaf, 24 × 24 cm · Proof: Long"),
+    ("Oval", "Oval loaf, 26 × 16 cm · Proof: Just right"),
+  )
+
+  tab = open_with_wheat_lit()
+  tab.type("Diameter", "24")
+
+  // The page has time to redraw while the button is down, as it does under a hand.
+  tab.hover(label)
+  tab.pointer_down()
+  wait(100ms)
+  tab.pointer_up()
+  expect summary(tab).starts_with(clicked)
+  for size in [24, 20] {
+    tab.click("Undo")
+    expect summary(tab).starts_with("Round loaf, {size} × {size} cm · Proof: Just right")
+  }
 }
