@@ -1,7 +1,7 @@
 import json
 import test_tabs { BrowserTab, css, open_blank_tab, open_tab, wait }
 import ../driver { cut, open_design, open_fresh_dough, set_size, summary, tap, titles }
-import ../scoring/design { Design, Style }
+import ../scoring/design { Design, Motif, Shape, Style }
 import ../scoring/samples { line, on_round }
 
 with test_tabs
@@ -60,7 +60,10 @@ test "a size that would regrow a wheat ear past 240 cuts is refused" {
   tab = open_design(on_round(Design { strokes }, 12))
   full = "Round loaf, 12 × 12 cm · Proof: Just right · 240 cuts"
   expect summary(tab) == full
+  tap(tab, (0, 0))
+  field = tab.bounding_box("Diameter")
   set_size(tab, "Diameter", "30")
+  expect tab.bounding_box("Diameter") == field
   expect tab.is_visible("A loaf has room for 240 cuts. Remove some, or use fewer repeats.")
   expect summary(tab) == full and tab.value("Diameter") == "12" and tab.is_disabled("Undo")
 }
@@ -165,5 +168,50 @@ test "a click that enters a typed size isn't lost, and each is a step for Undo" 
   for size in [24, 20] {
     tab.click("Undo")
     expect summary(tab).starts_with("Round loaf, {size} × {size} cm · Proof: Just right")
+  }
+}
+
+test "no entry for a size moves the loaf's controls or changes anything else, whatever is lit" {
+  set_time_limit(300s)
+  (shape, dimension, entry, screen) =
+    each((Shape.round, "Diameter", "14", (1280, 900)), (Shape.oval, "Length", "22", (360, 740)))
+
+  lines = Motif.all.map(motif => {
+    line((-30, 25 * Int(motif) - 25), (30, 25 * Int(motif) - 25), style: Style { motif, pairs: 2 })
+  })
+
+  design = Design { shape, strokes: lines }
+  tab = open_design(design)
+  tab.resize(screen.0, screen.1)
+  controls = css(".size input, [aria-label='Loaf'] button, [aria-label='Proof'] button")
+  for next in ["Line", "Leaf"] {
+    tab.click(next)
+    for y in [-25, 0, 25, 70] {
+      tap(tab, (-15, if shape == :round { y } else { y * 4 / 5 }))
+      expect (tab.texts(css("#style-title")) == ["Your next cut"]) == (y == 70)
+      for typed in [entry, "99", tab.value(dimension)] {
+        tab.type(dimension, typed)
+        before = tab.bounding_boxes(controls)
+        tab.press("enter")
+        expect tab.bounding_boxes(controls) == before
+      }
+
+      expect tab.stored(:local, "design") == json.encode(design)
+    }
+  }
+}
+
+test "a size is its own step for Undo, between changes to the cut that's lit" {
+  set_time_limit(120s)
+  tab = open_fresh_dough()
+  cut(tab, (-60, 0), (60, 0))
+  tap(tab, (0, 0))
+  tab.type("Depth", "4")
+  for entry in ["25", "30"] { set_size(tab, "Diameter", entry) }
+  tab.type("Depth", "6")
+  for (size, depth) in [("30", 6), ("30", 4), ("25", 4), ("20", 4), ("20", 10)] {
+    expect tab.value("Diameter") == size
+    expect tab.texts(css(".grip")) == ["{depth} mm deep, blade upright"]
+    tab.click("Undo")
   }
 }
