@@ -87,7 +87,7 @@ fn forget_past() {
   select(none)
 }
 
-fn change(make_change: fn(edit Design), keeps_selection: Bool = false) {
+fn change(make_change: fn(edit Design), keeps_selection: Bool = false, joins_step: Bool = false) {
   out_of_oven = baking.check_out_of_oven() else return
   if not keeps_selection { select(none) }
   var changed = copy @design
@@ -98,12 +98,12 @@ fn change(make_change: fn(edit Design), keeps_selection: Bool = false) {
     return
   }
 
-  if not @is_step_open {
+  if not (joins_step and @is_step_open) {
     @history.record(Version { design: @design, follows_swap: @follows_swap })
   }
 
   @follows_swap = false
-  @is_step_open = keeps_selection
+  @is_step_open = joins_step
   save(fitting, out_of_oven)
 }
 
@@ -131,9 +131,11 @@ pub fn bring_back() { start_over(@kept.value) }
 
 pub fn set_shape(shape: Shape) { change(it => it.shape = shape) }
 
+// A size can be entered in the middle of a click. Letting go of the selected stroke then would
+// change the controls above the field, and move whatever is under the pointer.
 pub fn resize(dimension: Dimension, entry: Str) {
   if entry.trim().to_int() is some(size) and @design.resized(dimension, size) is some(resized) {
-    change(it => it = resized)
+    change(it => it = resized, keeps_selection: true)
   } else {
     toasts.show("{dimension.label} has to be a whole number from {dimension.range()}.")
   }
@@ -151,7 +153,7 @@ pub fn restyle(make_change: fn(edit Style)) {
   var changed = @style
   make_change(edit changed)
   if @selected is some(index) {
-    change(it => it.restyle(index, changed), keeps_selection: true)
+    change(it => it.restyle(index, changed), keeps_selection: true, joins_step: true)
   } else {
     @next_style = changed
   }
