@@ -1,5 +1,8 @@
-import test_tabs { css }
-import ../driver { bake_at_once, cut, is_brown, is_floury, open_design, start_cut, tap }
+import test_tabs { BoundingBox, BrowserTab, css, open_blank_tab, wait }
+import ../driver {
+  bake_at_once, cut, finger_down, finger_move, is_brown, is_floury, is_inside, open_design,
+  start_cut, tap, titles,
+}
 import ../scoring/design { Design }
 import ../scoring/samples { on_oval, on_round }
 
@@ -35,4 +38,34 @@ test "a big loaf is whole on the board, and is cut and measured in its own milli
 
   tab.click("Point out Cut 1")
   expect not is_brown(tab, (100, 0)) and is_brown(tab, (100, 6))
+}
+
+fn open_touch_screen(width: Int, height: Int) -> BrowserTab {
+  tab = open_blank_tab()
+  tab.add_touch_screen()
+  tab.resize(width, height)
+  tab.visit("/")
+  wait(100ms)
+  tab
+}
+
+test "on a small phone held sideways, a swipe beside the board scrolls, and one on the dough cuts" {
+  set_time_limit(120s)
+  (width, height) = each((667, 375), (640, 360))
+  tab = open_touch_screen(width, height)
+  screen = BoundingBox { x: 0.0, y: 0.0, width: F64(width), height: F64(height) }
+  expect tab.bounding_box(css("#board")).height <= screen.height
+  expect not is_inside(tab.bounding_box("Bake it"), screen)
+  for x in [40.0, screen.width - 60.0] {
+    top = tab.bounding_box(css(".kitchen")).y
+    tab.finger_down(css(".kitchen"), x, 280.0 - top)
+    tab.finger_move(css(".kitchen"), x, 140.0 - top)
+    tab.finger_up()
+  }
+
+  expect is_inside(tab.bounding_box("Bake it"), screen) and titles(tab).size == 31
+  finger_down(tab, 1, (-50, 70))
+  finger_move(tab, 1, (50, 70))
+  tab.finger_up()
+  expect titles(tab)[31..] == ["Line, 10.0 cm"]
 }
