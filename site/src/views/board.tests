@@ -69,3 +69,25 @@ test "on a small phone held sideways, a swipe beside the board scrolls, and one 
   tab.finger_up()
   expect titles(tab)[31..] == ["Line, 10.0 cm"]
 }
+
+test "any touch screen that's held sideways has room for the whole board, and a strip beside it" {
+  set_time_limit(120s)
+  tab = open_touch_screen(667, 375)
+  for height in [280, 320, 375, 430, 560, 768] {
+    for width in [height + 1, 480, 568, 667, 844, 932, 1180].filter(it => it > height) {
+      tab.resize(width, height)
+      (board, page) = (tab.bounding_box(css("#board")), tab.bounding_box(css(".kitchen")))
+      expect 0.5 * F64(height) < board.height <= F64(height)
+      expect max(board.x, page.width - board.x - board.width) >= 44.0
+      expect not tab.overflows_horizontally(css("html"))
+    }
+  }
+}
+
+test "on an upright phone, and in a narrow window with a mouse, the board is as wide as the panel" {
+  set_time_limit(120s)
+  (is_touched, width, height) = each((true, 360, 640), (false, 800, 400))
+  tab = if is_touched { open_touch_screen(width, height) } else { open_design(Design {}) }
+  tab.resize(width, height)
+  expect tab.bounding_box(css("#board")).width == tab.bounding_box(css(".panel")).width
+}
