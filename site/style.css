@@ -140,6 +140,11 @@ h1, h2 { font-family: var(--font-heading); font-weight: 500; letter-spacing: 0 }
   .toolbar p { flex-basis: 100%; text-align: center }
 }
 
+/* A swipe on the board is a cut. So a phone on its side needs room beside the board to scroll by. */
+@media (pointer: coarse) and (orientation: landscape) {
+  .stage { justify-self: center; width: min(100%, (100svh - 1.5rem) * 1.2, 100vw - 7rem) }
+}
+
 @media print {
   .kitchen { display: none }
 }
