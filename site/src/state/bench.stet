@@ -169,7 +169,9 @@ pub fn redo_change() { retrace(:forward, :back) }
 
 fn retrace(way: Way, opposite: Way) {
   // Any step but a swap changes only the board.
-  claim before keep_and_replace(_, _, _) { walk_history(way, _) returned some(Step { is_swap: true, .. }) }
+  claim before keep_and_replace(_, _, _) {
+    walk_history(way, _) returned some(Step { is_swap: true, .. })
+  }
 
   out_of_oven = baking.check_out_of_oven() else return
   select(none)
@@ -198,5 +200,7 @@ fn walk_history(way: Way, from: Design) -> Step? {
 }
 
 fn known_to_fit(version: Design) -> Fitting {
-  check_fit(version) catch _ { panic("the classics fit, and so does all that has been stored") }
+  check_fit(version) catch _ {
+    panic("the classics fit, and so does all that has been stored")
+  }
 }
