@@ -96,6 +96,8 @@ export fn bake(design: Design) -> Bake {
     }
 
     minute = F64(step) / steps_a_minute
+    prove minute == F64(step) / 2.0 and minute <= F64(step + 1) / 2.0
+    prove if burst is some(it) { it.minute <= F64(step + 1) / 2.0 }
     first = relieve(edit crust, rise_at(design, minute)) else continue
     if burst is none { burst = Burst { minute, at: crust.mesh.middle(first) } }
     stages.push(stage_of(crust, cuts, minute))
