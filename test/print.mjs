@@ -26,9 +26,13 @@ const profile = mkdtempSync(join(tmpdir(), "print-"));
 const chromium = spawn(
   process.env.CHROME_PATH ?? process.env.CHROME ?? "chromium",
   ["--headless", "--no-sandbox", "--remote-debugging-pipe", `--user-data-dir=${profile}`],
-  { stdio: ["ignore", "ignore", "ignore", "pipe", "pipe"], timeout: 240_000 },
+  { stdio: ["ignore", "ignore", "pipe", "pipe", "pipe"], timeout: 240_000 },
 );
-const exited = once(chromium, "exit");
+
+// Chromium's helpers outlive it for a moment, and go on writing to its profile. They share its
+// stderr, so that closes only when they've all gone.
+chromium.stderr.resume();
+const exited = once(chromium, "close");
 
 const waiting = [];
 let unread = "";
