@@ -146,3 +146,15 @@ pub fn set_size(tab: BrowserTab, dimension: Str, entry: Str) {
 }
 
 pub fn titles(tab: BrowserTab) -> List<Text> { tab.texts(css("#guide strong")) }
+
+pub fn grips(tab: BrowserTab) -> List<Text> { tab.texts(css(".grip")) }
+
+pub fn routes(tab: BrowserTab) -> List<Text> { tab.texts(css(".route")) }
+
+// This names the cuts that are lit, or is "Your next cut".
+pub fn blade_heading(tab: BrowserTab) -> Text { only_text(tab, css("#style-title")) }
+
+fn only_text(tab: BrowserTab, target: Str) -> Text {
+  [text] = tab.texts(target) else panic("the page should have just one {target}")
+  text
+}

@@ -217,6 +217,25 @@ test "undoing a swap doesn't save over a design that there's no room to keep" {
   expect titles(tab).size == 20
 }
 
+test "a Redo of a swap that there's no room for is refused, and works once there is room" {
+  set_time_limit(120s)
+  tab = open_design(Design { strokes: List.filled(20, across(0)) })
+  tab.store(:local, "kept", json.encode(Design { strokes: [across(0), across(30)] }))
+  for label in [bring_back, "Undo"] { tab.click(label) }
+  tab.store(:local, "kept", none)
+  fill_storage(tab, 150)
+  tab.click("Redo")
+  expect tab.is_visible(no_room) and titles(tab).size == 20
+  expect tab.is_disabled("Undo") and tab.is_enabled("Redo")
+
+  tab.store(:local, "filler", none)
+  tab.click("Redo")
+  expect titles(tab).size == 2
+  tab.reload()
+  tab.click(bring_back)
+  expect titles(tab).size == 20
+}
+
 // The test browser itself uses about 110 of the characters that are left.
 fn fill_storage(tab: BrowserTab, leaving: Int) {
   used = tab.stored_keys(:local).sum(key => key.size + (tab.stored(:local, key)?.size else 0))

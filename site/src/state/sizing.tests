@@ -1,6 +1,9 @@
 import json
 import test_tabs { BrowserTab, css, open_blank_tab, open_tab, wait }
-import ../driver { cut, open_design, open_fresh_dough, set_size, summary, tap, titles }
+import ../driver {
+  blade_heading, cut, open_design, open_fresh_dough, open_three_cuts, routes, set_size, summary,
+  tap, titles,
+}
 import ../scoring/design { Design, Motif, Shape, Style }
 import ../scoring/samples { line, on_round }
 
@@ -130,6 +133,23 @@ test "deleting a digit of the size doesn't remove the cut that's lit" {
   tap(tab, (0, 0))
   for key in ["backspace", "delete"] { tab.press_in("Diameter", key) }
   expect titles(tab) == ["Line, 12.0 cm"]
+}
+
+test "a cut stays lit through a new size, and can then be removed" {
+  set_time_limit(120s)
+  tab = open_three_cuts()
+  tap(tab, (0, 0))
+  set_size(tab, "Diameter", "25")
+  expect blade_heading(tab) == "Cut 2"
+  tab.click("Remove")
+  expect routes(tab) == [
+    "From 10:00 (9.0 cm out) to 2:00 (9.0 cm out)",
+    "From 8:00 (9.0 cm out) to 4:00 (9.0 cm out)",
+  ]
+  for size in [25, 20] {
+    tab.click("Undo")
+    expect summary(tab) == "Round loaf, {size} × {size} cm · Proof: Just right · 3 cuts"
+  }
 }
 
 fn open_with_wheat_lit() -> BrowserTab {

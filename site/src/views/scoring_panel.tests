@@ -1,5 +1,5 @@
 import test_tabs { css }
-import ../driver { board_label, cut, is_floury, open_fresh_dough, tap }
+import ../driver { board_label, cut, grips, is_floury, open_fresh_dough, tap, titles }
 
 with test_tabs
 
@@ -34,6 +34,22 @@ test "a tapped cut can be repeated, and keeps its place in the order" {
   expect tab.texts(css("output")) == ["10 mm", "90°", "1 ×"]
   tab.click("Undo")
   expect tab.texts(css("#guide strong")) == ["Line, 8.0 cm", "Line, 10.0 cm"]
+}
+
+test "only a line that becomes a leaf or a wheat ear is made shallow" {
+  set_time_limit(120s)
+  tab = open_fresh_dough()
+  cut(tab, (0, 60), (0, -60))
+  tap(tab, (0, 0))
+  tab.click("Leaf")
+  expect tab.value("Depth") == "3" and titles(tab).size == 13
+  tab.type("Depth", "9")
+  tab.click("Wheat ear")
+  expect tab.value("Depth") == "9" and titles(tab).size == 11
+  tab.click("Line")
+  expect tab.value("Depth") == "9"
+  tab.click("Undo")
+  expect titles(tab) == ["Line, 12.0 cm"] and grips(tab) == ["10 mm deep, blade upright"]
 }
 
 test "tapping the lit cut again doesn't split its changes into two steps for Undo" {
