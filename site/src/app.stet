@@ -5,6 +5,7 @@ import widgets/toasts
 import ./state/baking
 import ./state/bench
 import ./state/hand
+import ./state/keeping
 import ./views/board { Board }
 import ./views/guide_sheet { GuideSheet }
 import ./views/oven_panel { OvenPanel }
@@ -19,11 +20,14 @@ const config = site.Config {
 // Baking never changes the saved design, or the kept one. Only four views' own controls can save
 // one, and none of them works the oven's door. List no function here, since the oven could then
 // call it too.
-claim never uses bench.save except [ScoringPanel, ScoringBar, Shortcuts, board.Canvas]
-claim never uses bench.keep_and_replace except [ScoringPanel, ScoringBar, Shortcuts]
+claim never uses keeping.save except [ScoringPanel, ScoringBar, Shortcuts, board.Canvas]
+claim never uses keeping.keep_and_replace except [ScoringPanel, ScoringBar, Shortcuts]
 claim never uses baking.start except [OvenDoor]
 claim never uses baking.stop except [OvenDoor]
-claim never uses Storage.set except [bench.save, bench.keep_and_replace]
+claim never uses Storage.set except [keeping.save, keeping.keep_and_replace]
+
+// Nothing goes around the bench, which keeps Undo in step with the board.
+claim never uses keeping.save except [bench.change, bench.start_over, bench.retrace]
 
 type Command = undo | redo | remove | let_go
 

@@ -35,6 +35,12 @@ pub fn check_fit(design: Design) -> Fitting {
   Fitting { design }
 }
 
+pub fn known_to_fit(design: Design) -> Fitting {
+  check_fit(design) catch _ {
+    panic("the classics fit, and so does all that has been stored")
+  }
+}
+
 fn is_on_top(spot: Spot) -> Bool {
   spot.x * spot.x + spot.y * spot.y <= furthest_spot * furthest_spot
 }

@@ -1,24 +1,13 @@
-// The design that's being worked on, and the last of the baker's own that was replaced. They're
-// saved at each change, and only this file can change them.
-import storage
+// What the baker can do to the design on the board. Only this file can change it.
 import extra/undo
 import widgets/toasts
 import ../scoring/cuts { cuts_of }
 import ../scoring/design { Design, Dimension, Proof, Shape, Stroke, Style }
 import ../scoring/footprint { footprint_of }
-import ../scoring/limits { Fitting, check_fit, read_design }
+import ../scoring/limits { check_fit, known_to_fit }
 import ../scoring/patterns { Pattern, is_own_work }
-import ./baking { OutOfOven }
-
-live saved = storage.slot(
-  "design",
-  Pattern.harvest.design(),
-  from_text: read_design,
-  on.outside_change: forget_past(),
-)
-
-// This is uncut dough until a design has been kept.
-live kept = storage.slot("kept", Design {}, from_text: read_design)
+import ./baking
+import ./keeping
 
 // `follows_swap` is whether the step that led to this version swapped two of the baker's own
 // designs.
@@ -36,7 +25,7 @@ pub var selected: Int? = none
 // All that's done to a stroke while it's selected is one step for Undo, however far a slider goes.
 var is_step_open = false
 
-pub live design = @saved.value
+pub live design = keeping.board_design
 pub live footprint = footprint_of(@design)
 pub live cuts = cuts_of(@design)
 
@@ -48,41 +37,10 @@ pub live style = if @selected is some(index) and @design.strokes.get(index) is s
 
 pub live can_undo = @history.can_undo()
 pub live can_redo = @history.can_redo()
-pub live can_bring_back = not @kept.is_unreadable and is_own_work(@kept.value)
-
-fn save(changed: Fitting, _: OutOfOven) {
-  @saved.set(changed.design)
-
-  // If there was no room to store the kept design, there may be now.
-  if @kept.has_failed { @kept.set(@kept.value) }
-}
-
-// Keeps the design that's on the board, and saves the next one in its place. If there's room for
-// that one but not for both, this leaves everything as it was, and returns false.
-fn keep_and_replace(own: Fitting, next: Fitting, out_of_oven: OutOfOven) -> Bool {
-  // Browsing the classics never disturbs what's kept.
-  proved require is_own_work(own.design)
-
-  // The next design may free some room, so the only way to tell is to try.
-  (was_stored, was_kept) = (Storage.get(:local, "design"), copy @kept.value)
-  @kept.set(own.design)
-  save(next, out_of_oven)
-  if not @kept.has_failed or @saved.has_failed { return true }
-
-  // The only stored copy has been saved over. It goes back first, so that nothing takes its room,
-  // and then the board, which may have later changes that didn't fit.
-  if was_stored is some(text) and read_design(text) is some(stored) {
-    save(known_to_fit(stored), out_of_oven)
-  }
-
-  save(own, out_of_oven)
-  @kept.set(was_kept)
-  toasts.show("This browser has no room to keep your design, so it stays on the board.")
-  false
-}
+pub live can_bring_back = keeping.has_kept_design
 
 // Another tab has changed the design, and Undo mustn't erase its work.
-fn forget_past() {
+pub fn forget_past() {
   @history.clear()
   select(none)
 }
@@ -104,7 +62,7 @@ fn change(make_change: fn(edit Design), keeps_selection: Bool = false, joins_ste
 
   @follows_swap = false
   @is_step_open = joins_step
-  save(fitting, out_of_oven)
+  keeping.save(fitting, out_of_oven)
 }
 
 pub fn add(strokes: [Stroke]) { change(it => it.add(strokes)) }
@@ -115,7 +73,7 @@ fn start_over(next: Design) {
   out_of_oven = baking.check_out_of_oven() else return
   before = Version { design: @design, follows_swap: @follows_swap }
   select(none)
-  if keep_and_replace(known_to_fit(before.design), known_to_fit(next), out_of_oven) {
+  if keeping.keep_and_replace(known_to_fit(before.design), known_to_fit(next), out_of_oven) {
     @history.record(before)
     @follows_swap = is_own_work(next)
   }
@@ -127,7 +85,7 @@ pub fn start_from(pattern: Pattern) {
   start_over(Design { ..pattern.design(), sizes: @design.sizes, proofing: @design.proofing })
 }
 
-pub fn bring_back() { start_over(@kept.value) }
+pub fn bring_back() { start_over(keeping.kept_design) }
 
 pub fn set_shape(shape: Shape) { change(it => it.shape = shape) }
 
@@ -169,7 +127,7 @@ pub fn redo_change() { retrace(:forward, :back) }
 
 fn retrace(way: Way, opposite: Way) {
   // Any step but a swap changes only the board.
-  claim before keep_and_replace(_, _, _) {
+  claim before keeping.keep_and_replace(_, _, _) {
     walk_history(way, _) returned some(Step { is_swap: true, .. })
   }
 
@@ -178,8 +136,8 @@ fn retrace(way: Way, opposite: Way) {
   step = walk_history(way, @design) else return
   arriving = known_to_fit(step.arriving)
   if not step.is_swap {
-    save(arriving, out_of_oven)
-  } else if not keep_and_replace(known_to_fit(step.leaving), arriving, out_of_oven) {
+    keeping.save(arriving, out_of_oven)
+  } else if not keeping.keep_and_replace(known_to_fit(step.leaving), arriving, out_of_oven) {
     _ = walk_history(opposite, step.arriving)
   }
 }
@@ -197,10 +155,4 @@ fn walk_history(way: Way, from: Design) -> Step? {
   later = if way == :back { leaving } else { arriving }
   is_swap = later.follows_swap and is_own_work(leaving.design)
   Step { leaving: leaving.design, arriving: arriving.design, is_swap }
-}
-
-fn known_to_fit(version: Design) -> Fitting {
-  check_fit(version) catch _ {
-    panic("the classics fit, and so does all that has been stored")
-  }
 }
