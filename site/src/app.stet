@@ -27,7 +27,7 @@ claim never uses baking.stop except [OvenDoor]
 claim never uses Storage.set except [keeping.save, keeping.keep_and_replace]
 
 // Nothing goes around the bench, which keeps Undo in step with the board.
-claim never uses keeping.save except [bench.change, bench.start_over, bench.retrace]
+claim never uses keeping.save except [bench.change, bench.start_over, bench.undo_or_redo]
 
 type Command = undo | redo | remove | let_go
 

@@ -1,5 +1,5 @@
-// What the baker can do to the design on the board. Only this file can change it.
-import extra/undo
+// What the baker can do to the design, and which of its strokes is lit. Each change is saved by
+// keeping.stet, and recorded for Undo by history.stet.
 import widgets/toasts
 import ../scoring/cuts { cuts_of }
 import ../scoring/design { Design, Dimension, Proof, Shape, Stroke, Style }
@@ -7,23 +7,15 @@ import ../scoring/footprint { footprint_of }
 import ../scoring/limits { check_fit, known_to_fit }
 import ../scoring/patterns { Pattern, is_own_work }
 import ./baking
+import ./history { History, Step, StepKind, Way }
 import ./keeping
 
-// `follows_swap` is whether the step that led to this version swapped two of the baker's own
-// designs.
-data Version { design: Design, follows_swap: Bool }
-type Way = back | forward
-
-var history = undo.History<Version>.new(max_steps: 200)
-var follows_swap = false
+var steps = History()
 
 pub var next_style = Style {}
 
-// The position in the design of the stroke that's being edited.
+// The position in the design of the stroke that's lit.
 pub var selected: Int? = none
-
-// All that's done to a stroke while it's selected is one step for Undo, however far a slider goes.
-var is_step_open = false
 
 pub live design = keeping.board_design
 pub live footprint = footprint_of(@design)
@@ -35,19 +27,54 @@ pub live style = if @selected is some(index) and @design.strokes.get(index) is s
   @next_style
 }
 
-pub live can_undo = @history.can_undo()
-pub live can_redo = @history.can_redo()
+pub live can_undo = @steps.can_undo()
+pub live can_redo = @steps.can_redo()
 pub live can_bring_back = keeping.has_kept_design
 
-// Another tab has changed the design, and Undo mustn't erase its work.
-pub fn forget_past() {
-  @history.clear()
-  select(none)
+pub fn select(stroke: Int?) {
+  if stroke != @selected { @steps.end_restyling() }
+  @selected = stroke
 }
 
-fn change(make_change: fn(edit Design), keeps_selection: Bool = false, joins_step: Bool = false) {
+// Changes the selected stroke, or else the one that will be drawn next.
+pub fn restyle(make_change: fn(edit Style)) {
+  var changed = @style
+  make_change(edit changed)
+  if @selected is some(index) {
+    change(:restyling, it => it.restyle(index, changed))
+  } else {
+    @next_style = changed
+  }
+}
+
+pub fn remove_selected() {
+  if @selected is some(index) { let_go_and_change(it => it.remove(index)) }
+}
+
+pub fn add(strokes: [Stroke]) { let_go_and_change(it => it.add(strokes)) }
+
+pub fn set_shape(shape: Shape) { let_go_and_change(it => it.shape = shape) }
+
+pub fn set_proofing(proofing: Proof) { let_go_and_change(it => it.proofing = proofing) }
+
+// A size can be entered in the middle of a click. Letting go of the selected stroke then would
+// change the controls above the field, and move whatever is under the pointer.
+pub fn resize(dimension: Dimension, entry: Str) {
+  if entry.trim().to_int() is some(size) and @design.resized(dimension, size) is some(resized) {
+    change(:plain, it => it = resized)
+  } else {
+    toasts.show("{dimension.label} has to be a whole number from {dimension.range()}.")
+  }
+}
+
+fn let_go_and_change(make_change: fn(edit Design)) {
+  select(none)
+  change(:plain, make_change)
+}
+
+// A change that makes no difference is no step, and one that breaks a limit is refused.
+fn change(kind: StepKind, make_change: fn(edit Design)) {
   out_of_oven = baking.check_out_of_oven() else return
-  if not keeps_selection { select(none) }
   var changed = copy @design
   make_change(edit changed)
   if changed == @design { return }
@@ -56,27 +83,8 @@ fn change(make_change: fn(edit Design), keeps_selection: Bool = false, joins_ste
     return
   }
 
-  if not (joins_step and @is_step_open) {
-    @history.record(Version { design: @design, follows_swap: @follows_swap })
-  }
-
-  @follows_swap = false
-  @is_step_open = joins_step
+  @steps.record(@design, kind)
   keeping.save(fitting, out_of_oven)
-}
-
-pub fn add(strokes: [Stroke]) { change(it => it.add(strokes)) }
-
-// Puts a whole design on the board, and keeps what was there if it's the baker's own.
-fn start_over(next: Design) {
-  if next == @design or not is_own_work(@design) { return change(it => it = next) }
-  out_of_oven = baking.check_out_of_oven() else return
-  before = Version { design: @design, follows_swap: @follows_swap }
-  select(none)
-  if keeping.keep_and_replace(known_to_fit(before.design), known_to_fit(next), out_of_oven) {
-    @history.record(before)
-    @follows_swap = is_own_work(next)
-  }
 }
 
 pub fn clear() { start_over(Design { ..@design, strokes: [] }) }
@@ -87,72 +95,44 @@ pub fn start_from(pattern: Pattern) {
 
 pub fn bring_back() { start_over(keeping.kept_design) }
 
-pub fn set_shape(shape: Shape) { change(it => it.shape = shape) }
-
-// A size can be entered in the middle of a click. Letting go of the selected stroke then would
-// change the controls above the field, and move whatever is under the pointer.
-pub fn resize(dimension: Dimension, entry: Str) {
-  if entry.trim().to_int() is some(size) and @design.resized(dimension, size) is some(resized) {
-    change(it => it = resized, keeps_selection: true)
-  } else {
-    toasts.show("{dimension.label} has to be a whole number from {dimension.range()}.")
+// Puts a whole design on the board, and keeps what was there if it's the baker's own.
+fn start_over(next: Design) {
+  select(none)
+  if next == @design or not is_own_work(@design) { return change(:plain, it => it = next) }
+  out_of_oven = baking.check_out_of_oven() else return
+  own = known_to_fit(@design)
+  if keeping.keep_and_replace(own, known_to_fit(next), out_of_oven) {
+    @steps.record(own.design, if is_own_work(next) { :swap } else { :plain })
   }
 }
 
-pub fn set_proofing(proofing: Proof) { change(it => it.proofing = proofing) }
+pub fn undo_change() { undo_or_redo(:back) }
 
-pub fn select(stroke: Int?) {
-  if stroke != @selected { @is_step_open = false }
-  @selected = stroke
-}
+pub fn redo_change() { undo_or_redo(:forward) }
 
-// Changes the selected stroke, or else the one that will be drawn next.
-pub fn restyle(make_change: fn(edit Style)) {
-  var changed = @style
-  make_change(edit changed)
-  if @selected is some(index) {
-    change(it => it.restyle(index, changed), keeps_selection: true, joins_step: true)
-  } else {
-    @next_style = changed
-  }
-}
-
-pub fn remove_selected() {
-  if @selected is some(index) { change(it => it.remove(index)) }
-}
-
-pub fn undo_change() { retrace(:back, :forward) }
-
-pub fn redo_change() { retrace(:forward, :back) }
-
-fn retrace(way: Way, opposite: Way) {
+fn undo_or_redo(way: Way) {
   // Any step but a swap changes only the board.
   claim before keeping.keep_and_replace(_, _, _) {
-    walk_history(way, _) returned some(Step { is_swap: true, .. })
+    History.next_step(_, way) returned some(Step { kind: :swap, .. })
   }
 
   out_of_oven = baking.check_out_of_oven() else return
   select(none)
-  step = walk_history(way, @design) else return
-  arriving = known_to_fit(step.arriving)
-  if not step.is_swap {
+  step = @steps.next_step(way) else return
+  (leaving, arriving) = (copy @design, known_to_fit(step.leads_to))
+
+  // Both sides of a swap are the baker's own, but the proof of what's kept has to see that here.
+  if step.kind == :swap and is_own_work(leaving) {
+    if not keeping.keep_and_replace(known_to_fit(leaving), arriving, out_of_oven) { return }
+  } else {
     keeping.save(arriving, out_of_oven)
-  } else if not keeping.keep_and_replace(known_to_fit(step.leaving), arriving, out_of_oven) {
-    _ = walk_history(opposite, step.arriving)
   }
+
+  @steps.take_step(way, leaving)
 }
 
-// What one step through the history does to the board.
-data Step { leaving: Design, arriving: Design, is_swap: Bool }
-
-fn walk_history(way: Way, from: Design) -> Step? {
-  leaving = Version { design: from, follows_swap: @follows_swap }
-  var arriving = copy leaving
-  has_moved = if way == :back { @history.undo(edit arriving) } else { @history.redo(edit arriving) }
-  if not has_moved { return none }
-
-  @follows_swap = arriving.follows_swap
-  later = if way == :back { leaving } else { arriving }
-  is_swap = later.follows_swap and is_own_work(leaving.design)
-  Step { leaving: leaving.design, arriving: arriving.design, is_swap }
+// Another tab has changed the design, and Undo mustn't erase its work.
+pub fn forget_past() {
+  @steps = History()
+  select(none)
 }

@@ -1,8 +1,22 @@
-// Undo and Redo.
 import test_tabs
 import ../driver { cut, open_fresh_dough, summary }
+import ../scoring/samples { across }
 
 with test_tabs
+
+test "a step is of the same kind both ways, and looking at it doesn't take it" (kind: StepKind) {
+  (earlier, later) = (Design { strokes: [across(0)] }, Design { strokes: [across(30)] })
+  var history = History()
+  history.record(earlier, kind)
+  for _ in 0..2 {
+    expect history.next_step(:back) == Step { leads_to: earlier, kind }
+    expect history.next_step(:forward) is none
+  }
+
+  history.take_step(:back, later)
+  expect history.next_step(:forward) == Step { leads_to: later, kind }
+  expect history.next_step(:back) is none
+}
 
 test "Undo goes back 200 steps, and no further" {
   set_time_limit(300s)
