@@ -158,3 +158,15 @@ fn only_text(tab: BrowserTab, target: Str) -> Text {
   [text] = tab.texts(target) else panic("the page should have just one {target}")
   text
 }
+
+pub fn verdict_title(tab: BrowserTab) -> Text { only_text(tab, css(".verdict h2")) }
+
+pub fn verdict_detail(tab: BrowserTab) -> Text { only_text(tab, css(".verdict [role=status] p")) }
+
+pub fn worst_strain(tab: BrowserTab) -> Text { only_text(tab, css("#strain strong")) }
+
+pub fn widths(tab: BrowserTab) -> List<Text> { tab.texts(css(".blooms td:nth-child(2)")) }
+
+pub fn ears(tab: BrowserTab) -> List<Text> { tab.texts(css(".blooms td:nth-child(3)")) }
+
+pub fn shares(tab: BrowserTab) -> List<Text> { tab.texts(css(".blooms td:nth-child(4)")) }

@@ -1,5 +1,8 @@
 import test_tabs { css, open_tab, wait }
-import ../driver { bake_at_once, cut, is_brown, open_fresh_dough, save_picture }
+import ../driver {
+  bake_at_once, cut, ears, is_brown, open_fresh_dough, save_picture, shares, verdict_detail,
+  verdict_title, widths, worst_strain,
+}
 
 with test_tabs
 
@@ -46,6 +49,23 @@ test "a line that's cut there and back is one gash in the table" {
   expect tab.texts(css(".blooms td:nth-child(4)")) == ["100%", "0%"]
 }
 
+test "a deeper second pass takes over a gash, and a cut that crosses it keeps its own" {
+  set_time_limit(120s)
+  tab = open_fresh_dough()
+  cut(tab, (-80, 0), (80, 0))
+  for (depth, angle, from, to) in [(6, 45, (-50, -50), (50, 50)), (12, 90, (80, 0), (-80, 0))] {
+    tab.type("Depth", "{depth}")
+    tab.type("Angle", "{angle}")
+    cut(tab, from, to)
+  }
+
+  bake_at_once(tab)
+  expect verdict_title(tab) == "A clean bake" and worst_strain(tab) == "59%"
+  expect widths(tab) == ["0.0 mm", "7.4 mm", "31.7 mm"]
+  expect ears(tab) == ["none", "3 mm", "none"]
+  expect shares(tab) == ["0%", "17%", "83%"]
+}
+
 test "two mirror images that cross read alike in the table, whichever was drawn first" {
   set_time_limit(120s)
   (y, strain) = each((20, "54%"), (10, "61%"))
@@ -88,6 +108,18 @@ test "an uncut loaf bursts, and its strain nears the limit just before" {
   expect tab.is_visible("Rising") and tab.is_visible("Nothing has opened.")
   expect 95.0 < number_in(tab.texts(css("#strain strong"))[0]) <= 100.0
   expect not is_brown(tab, (15, 2))
+}
+
+test "a burst from the end of a short cut has its own width and share, beside the cuts'" {
+  set_time_limit(120s)
+  tab = open_fresh_dough()
+  cut(tab, (-30, 0), (30, 0))
+  cut(tab, (0, -30), (0, 30))
+  bake_at_once(tab)
+  expect verdict_detail(tab)
+    .starts_with("It gave way at minute 12, starting from 6:00 (2.9 cm out).")
+  expect widths(tab) == ["25.6 mm", "24.6 mm", "22.4 mm"]
+  expect shares(tab) == ["26%", "28%", "46%"]
 }
 
 test "a picture of the baked loaf can be saved" {
