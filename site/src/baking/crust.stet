@@ -1,10 +1,11 @@
 // The crust of one loaf: which of its springs are whole, and how strained they are.
-import math { pi, sum_of }
+import math { pi }
 import ../scoring/cuts { Cut }
 import ../scoring/design { Blade, Sizes }
 import ../scoring/footprint { Footprint }
 import ../scoring/geometry { Point, length, resampled, swings }
 import ./balance
+import ./link { Link, Slit, slack_for }
 import ./mesh { Crossing, Mesh, spacing }
 import ./tear { Tear }
 
@@ -34,14 +35,6 @@ const clearly_deeper = 1.1
 
 // Two cuts cross if they meet at this many degrees or more. Otherwise one retraces the other.
 const least_crossing = 10.0
-
-// One seam's way through a spring. A seam is a cut or a tear. The cuts are counted first, and then
-// the tears as they start. An open spring is still held by the dough beneath, which gives as much
-// as `slack` mm of crust would. Only a cut's slit has a heading.
-pub data Slit { seam: Int, slack: F64, heading: Point = Point.zero() }
-
-// A spring has several slits where cuts cross, and is as slack as the deepest leaves it.
-pub type Link = whole | open(slack: F64, slits: List<Slit>)
 
 pub type Crust {
   pub readonly mesh: Mesh,
@@ -102,7 +95,7 @@ fn Crust.score(edit self, cut: Cut) {
       slits.push(Slit { seam, slack: nick.slack, heading: nick.heading })
     }
 
-    @links[nick.spring] = :open(max(@links[nick.spring].slack(), nick.slack), slits)
+    @links[nick.spring] = Link.with_slits(slits)
   }
 
   @cut_crossings.push(nicks.map(nick => Crossing { spring: nick.spring, along: nick.along }))
@@ -146,40 +139,6 @@ fn depth_reached(blade: Blade) -> F64 {
   F64(blade.depth) * (0.75 + 0.25 * F64(blade.angle).to_radians().sin())
 }
 
-// A seam is shallower toward its ends, where the blade went in and came out.
-fn slack_for(depth: F64, distance_from_end: F64) -> F64 {
-  0.22 * (0.55 * distance_from_end + 0.8).clamp(0.0, depth).powi(3)
-}
-
-fn Link.torn(seam: Int, slack: F64) -> Link { :open(slack, [Slit { seam, slack }]) }
-
-pub fn Link.slits(self) -> [Slit] {
-  if self is :open(_, slits) { slits } else { [] }
-}
-
-fn Link.slack(self) -> F64 {
-  if self is :open(slack, _) { slack } else { 0.0 }
-}
-
-// How much of a spring's gap counts toward a seam's width. Where like cuts cross, each is as wide
-// as the hole that they make, but a scratch is no wider for running through a deep cut.
-pub fn Link.part_of_gap(self, seam: Int) -> F64 {
-  var own = 0.0
-  for slit in @slits() {
-    if slit.seam == seam { own = max(own, slit.slack) }
-  }
-
-  if own == 0.0 { 0.0 } else { own / @slack() }
-}
-
-// The seams' parts of a spring's area add up to the whole, so none of it is counted twice.
-pub fn Link.part_of_area(self, seam: Int) -> F64 {
-  own = sum_of(@slits(), slit => if slit.seam == seam { slit.slack } else { 0.0 })
-  if own == 0.0 { 0.0 } else { own / sum_of(@slits(), slit => slit.slack) }
-}
-
-fn Link.stiffness(self) -> F64 { spacing / (spacing + @slack()) }
-
 // Moves the crust some of the way toward rest.
 pub fn Crust.slide(edit self, max_steps: Int) {
   @is_at_rest = balance.settle(@mesh, @links.map(link => link.stiffness()), edit @shifts, max_steps)
@@ -213,7 +172,7 @@ pub fn Crust.area(self, spring: Int) -> F64 { @gap(spring) * spacing / 3.0.sqrt(
 pub fn Crust.tension(self, rise: F64) -> F64 {
   var opened = 0.0
   for spring, link in @links {
-    if link is :open(_, _) { opened += @area(spring) }
+    if link is not :whole { opened += @area(spring) }
   }
 
   rise * usual_stretch / (1.0 + opened / @halving_area)
@@ -276,13 +235,13 @@ fn Crust.tear(edit self, spring: Int) {
   if index == @tears.size { @tears.push(Tear.across(at, @mesh.springs[spring].heading)) }
   @tears[index].add(spring, at)
   seam = @cut_crossings.size + index
-  @links[spring] = Link.torn(seam, 0.0)
+  @links[spring] = :torn(0.0, seam)
 
   // A tear deepens behind its tips as they run on.
   for torn in @tears[index].springs {
-    if @links[torn] is :open(_, _) {
+    if @links[torn] is not :whole {
       from_tip = @tears[index].distance_from_tip(@mesh.middle(torn))
-      @links[torn] = Link.torn(seam, slack_for(tear_depth, from_tip + 2.0 * spacing))
+      @links[torn] = :torn(slack_for(tear_depth, from_tip + 2.0 * spacing), seam)
     }
   }
 }

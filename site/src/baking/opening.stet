@@ -65,8 +65,8 @@ fn section_at(crust: Crust, seam: Int, springs: [Int], at: Point, left: Point) -
     shift += crust.shifts[spring.from].mix(crust.shifts[spring.to], 0.5) * weight
     shift_weight += weight
 
-    // A spring that crosses at a slant sees only part of the gap. One that belongs to another seam
-    // counts as shut here, since its gap is measured there.
+    // A spring that crosses at a slant sees only part of the gap. Seams that cross share a spring,
+    // and each counts its own part of the gap. A seam that has no part in it counts it as shut.
     squareness = spring.heading.dot(left).abs()
     gap_weight += squareness * squareness * weight
     gap += crust.gap(index) * crust.links[index].part_of_gap(seam) * squareness * weight

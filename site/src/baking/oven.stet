@@ -124,7 +124,7 @@ fn relieve(edit crust: Crust, rise: F64) -> Int? {
   claim crust.is_at_rest and crust.bears(rise) and identical(crust.mesh, old crust.mesh)
   claim if result is some(first) {
     (old crust).is_first_to_go(rise, first)
-      and crust.links.get(first) is some(:open(_, _))
+      and crust.links.get(first) is some(:torn(_, _))
       and not crust.tears.is_empty()
   }
 
