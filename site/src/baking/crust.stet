@@ -1,12 +1,13 @@
 // The crust of one loaf: which of its springs are whole, and how strained they are.
-import math { pi }
 import ../scoring/cuts { Cut }
-import ../scoring/design { Blade, Sizes }
+import ../scoring/design { Sizes }
 import ../scoring/footprint { Footprint }
-import ../scoring/geometry { Point, length, resampled, swings }
+import ../scoring/geometry { Point }
 import ./balance
-import ./link { Link, Slit, slack_for }
+import ./link { Link, slack_for }
 import ./mesh { Crossing, Mesh, spacing }
+import ./nicks { nicks_of }
+import ./retraces { add_nicks }
 import ./tear { Tear }
 
 // Strain is counted in whole numbers, on a scale where the crust can bear this much.
@@ -28,13 +29,6 @@ const usual_halving_area = 8000.0
 
 // A tear gives as much as a cut of this many millimeters.
 const tear_depth = 8.0
-
-// A pass is deeper than an earlier one if it leaves this many times the slack. That's about 3% more
-// depth, which is less than one step of the blade's setting.
-const clearly_deeper = 1.1
-
-// Two cuts cross if they meet at this many degrees or more. Otherwise one retraces the other.
-const least_crossing = 10.0
 
 pub type Crust {
   pub readonly mesh: Mesh,
@@ -72,71 +66,10 @@ fn bulk(footprint: Footprint) -> F64 {
   if footprint.shape == :oval { area * longer.sqrt() } else { area }
 }
 
-// Cuts that cross each have their own slit, so their order doesn't matter. But where two run
-// together, one of them has all the slits that they share, or their one gash would be measured
-// twice. That's the first, unless the second is deeper there on the whole.
 fn Crust.score(edit self, cut: Cut) {
-  seam = @cut_crossings.size
-  nicks = nicks_of(@mesh, cut)
-  var lead_over = Map<Int, F64>()
-  for nick in nicks {
-    if @links[nick.spring].slits().first_where(slit => nick.retraces(slit)) is some(slit) {
-      lead_over.get_or_insert(slit.seam, 0.0) += nick.slack - clearly_deeper * slit.slack
-    }
-  }
-
-  for nick in nicks {
-    var slits = @links[nick.spring].slits().list()
-    if slits.find_where(slit => nick.retraces(slit)) is some(index) {
-      edit slit = slits[index]
-      if lead_over.get(slit.seam) is some(lead) and lead > 0.0 { slit.seam = seam }
-      slit.slack = max(slit.slack, nick.slack)
-    } else {
-      slits.push(Slit { seam, slack: nick.slack, heading: nick.heading })
-    }
-
-    @links[nick.spring] = Link.with_slits(slits)
-  }
-
-  @cut_crossings.push(nicks.map(nick => Crossing { spring: nick.spring, along: nick.along }))
-}
-
-// What one cut does to a spring that it crosses.
-data Nick { spring: Int, along: F64, slack: F64, heading: Point }
-
-fn Nick.retraces(self, slit: Slit) -> Bool {
-  @heading.cross(slit.heading).abs() < least_crossing.to_radians().sin()
-}
-
-fn nicks_of(mesh: Mesh, cut: Cut) -> List<Nick> {
-  var nicks = List<Nick>(), traveled = 0.0
-  for swing in swings(cut.path) {
-    (span, marks) = (length(swing), resampled(swing, 0.5))
-    for crossing in mesh.crossings(swing) {
-      // The hand moves through an arc, so a swing has its full depth only in the middle.
-      depth = depth_reached(cut.blade) * (pi * crossing.along / span).sin().abs().pow(0.6)
-      slack = slack_for(depth, min(crossing.along, span - crossing.along))
-      heading = steady_heading(marks, crossing.along / span)
-      nicks.push(Nick { spring: crossing.spring, along: traveled + crossing.along, slack, heading })
-    }
-
-    traveled += span
-  }
-
-  nicks.sorted_by(nick => nick.along)
-}
-
-// The way that a path runs over a centimeter, so that a wobble doesn't make a retrace a crossing.
-// `marks` are half a millimeter apart along it.
-fn steady_heading(marks: [Point], fraction: F64) -> Point {
-  last = marks.size - 1
-  middle = (fraction * F64(last)).round().to_int_clamped(0, last)
-  (marks[min(middle + 10, last)] - marks[max(middle - 10, 0)]).normalize_or_zero()
-}
-
-// A tilted blade spends some of its depth going sideways.
-fn depth_reached(blade: Blade) -> F64 {
-  F64(blade.depth) * (0.75 + 0.25 * F64(blade.angle).to_radians().sin())
+  nicks = nicks_of(@mesh, cut, @cut_crossings.size)
+  add_nicks(edit @links, nicks)
+  @cut_crossings.push(nicks.map(nick => nick.crossing))
 }
 
 // Moves the crust some of the way toward rest.

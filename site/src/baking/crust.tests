@@ -1,7 +1,7 @@
 import math
 import random
 import ../scoring/cuts { cuts_of }
-import ../scoring/design { Design, Shape, Sizes, Stroke, Style, Trail }
+import ../scoring/design { Blade, Design, Shape, Sizes, Stroke, Style, Trail }
 import ../scoring/geometry { Point, point, turned }
 import ../scoring/samples { across, line, through, usual_oval, usual_round }
 import ../scoring/tracing { trails_of }
