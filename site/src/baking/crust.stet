@@ -1,4 +1,4 @@
-// The crust of one loaf: which of its springs are whole, and how strained they are.
+// The crust of one loaf: how strained its springs are, and which of them tears next.
 import ../scoring/cuts { Cut }
 import ../scoring/design { Sizes }
 import ../scoring/footprint { Footprint }
@@ -44,6 +44,63 @@ pub type Crust {
     identical(@links, old @links) and identical(@tears, old @tears)
   }
   claim every method { identical(@mesh, old @mesh) }
+
+// Breaks the most strained spring if it's surely past the limit, and says which that was.
+pub fn Crust.tear_worst(edit self, rise: F64) -> Int? {
+  spec before = old @strains(rise)
+  spec needed = if old @is_at_rest { strain_limit } else { strain_limit * 104 / 100 }
+  claim (result is none) == every strain in before { strain <= needed }
+  claim if result is none { identical(self, old self) } else { not @is_at_rest }
+  claim if result is some(torn) {
+    before[torn] > needed and every strain in before { strain <= before[torn] }
+  }
+
+  // Of the whole springs, that one opens, and no other.
+  claim @links.size == old @links.size
+  claim every i, link in old @links { (@links[i] is :whole) == (link is :whole and result != i) }
+  claim if result is some(torn) { (old @links)[torn] is :whole and not @tears.is_empty() }
+  claim if result is not none { @whole_count() < (old self).whole_count() }
+
+  strains = @strains(rise)
+  worst = try strains.max()
+  if worst <= (if @is_at_rest { strain_limit } else { sure_strain }) { return none }
+  spring = strains.find(worst) else panic("the worst strain is one of them")
+  @tear(spring)
+  spring
+}
+
+fn Crust.tear(edit self, spring: Int) {
+  @is_at_rest = false
+  at = @mesh.middle(spring)
+  index = @tears.find_where(tear => tear.reaches(at)) else @tears.size
+  if index == @tears.size { @tears.push(Tear.across(at, @mesh.springs[spring].heading)) }
+  @tears[index].add(spring, at)
+  seam = @cut_crossings.size + index
+  @links[spring] = :torn(0.0, seam)
+
+  // A tear deepens behind its tips as they run on.
+  for torn in @tears[index].springs {
+    // They're all torn already. This is for the proof that `tear_worst` opens no other spring,
+    // which would otherwise have to know that of every tear.
+    if @links[torn] is :whole { continue }
+    from_tip = @tears[index].distance_from_tip(@mesh.middle(torn))
+    @links[torn] = :torn(slack_for(tear_depth, from_tip + 2.0 * spacing), seam)
+  }
+}
+
+pub spec fn Crust.whole_count(self) -> Int { @links.count(link => link is :whole) }
+
+pub spec fn Crust.bears(self, rise: F64) -> Bool {
+  every strain in @strains(rise) { strain <= strain_limit }
+}
+
+// Whether this spring is past the limit, and no other is more strained.
+pub spec fn Crust.is_first_to_go(self, rise: F64, spring: Int) -> Bool {
+  strains = @strains(rise)
+  0 <= spring < strains.size
+    and strains[spring] > strain_limit
+    and every strain in strains { strain <= strains[spring] }
+}
 
 pub fn Crust.scored(footprint: Footprint, cuts: [Cut]) -> Crust {
   claim result.is_at_rest and result.tears.is_empty()
@@ -121,60 +178,4 @@ pub fn Crust.strains(self, rise: F64) -> List<Int> {
       0
     }
   })
-}
-
-pub spec fn Crust.whole_count(self) -> Int { @links.count(link => link is :whole) }
-
-pub spec fn Crust.bears(self, rise: F64) -> Bool {
-  every strain in @strains(rise) { strain <= strain_limit }
-}
-
-// Whether this spring is past the limit, and no other is more strained.
-pub spec fn Crust.is_first_to_go(self, rise: F64, spring: Int) -> Bool {
-  strains = @strains(rise)
-  0 <= spring < strains.size
-    and strains[spring] > strain_limit
-    and every strain in strains { strain <= strains[spring] }
-}
-
-// Breaks the most strained spring if it's surely past the limit, and says which that was.
-pub fn Crust.tear_worst(edit self, rise: F64) -> Int? {
-  spec before = old @strains(rise)
-  spec needed = if old @is_at_rest { strain_limit } else { strain_limit * 104 / 100 }
-  claim (result is none) == every strain in before { strain <= needed }
-  claim if result is none { identical(self, old self) } else { not @is_at_rest }
-  claim if result is some(torn) {
-    before[torn] > needed and every strain in before { strain <= before[torn] }
-  }
-
-  // Of the whole springs, that one opens, and no other.
-  claim @links.size == old @links.size
-  claim every i, link in old @links { (@links[i] is :whole) == (link is :whole and result != i) }
-  claim if result is some(torn) { (old @links)[torn] is :whole and not @tears.is_empty() }
-  claim if result is not none { @whole_count() < (old self).whole_count() }
-
-  strains = @strains(rise)
-  worst = try strains.max()
-  if worst <= (if @is_at_rest { strain_limit } else { sure_strain }) { return none }
-  spring = strains.find(worst) else panic("the worst strain is one of them")
-  @tear(spring)
-  spring
-}
-
-fn Crust.tear(edit self, spring: Int) {
-  @is_at_rest = false
-  at = @mesh.middle(spring)
-  index = @tears.find_where(tear => tear.reaches(at)) else @tears.size
-  if index == @tears.size { @tears.push(Tear.across(at, @mesh.springs[spring].heading)) }
-  @tears[index].add(spring, at)
-  seam = @cut_crossings.size + index
-  @links[spring] = :torn(0.0, seam)
-
-  // A tear deepens behind its tips as they run on.
-  for torn in @tears[index].springs {
-    if @links[torn] is not :whole {
-      from_tip = @tears[index].distance_from_tip(@mesh.middle(torn))
-      @links[torn] = :torn(slack_for(tear_depth, from_tip + 2.0 * spacing), seam)
-    }
-  }
 }

@@ -96,8 +96,12 @@ export fn bake(design: Design) -> Bake {
     }
 
     minute = F64(step) / steps_a_minute
+
+    // These two steps are only for the proof, which takes several times as long without them. They
+    // show that a burst, old or new, is no later than the next half minute.
     prove minute == F64(step) / 2.0 and minute <= F64(step + 1) / 2.0
     prove if burst is some(it) { it.minute <= F64(step + 1) / 2.0 }
+
     first = relieve(edit crust, rise_at(design, minute)) else continue
     if burst is none { burst = Burst { minute, at: crust.mesh.middle(first) } }
     stages.push(stage_of(crust, cuts, minute))
@@ -124,7 +128,7 @@ fn relieve(edit crust: Crust, rise: F64) -> Int? {
   claim crust.is_at_rest and crust.bears(rise) and identical(crust.mesh, old crust.mesh)
   claim if result is some(first) {
     (old crust).is_first_to_go(rise, first)
-      and crust.links.get(first) is some(:torn(_, _))
+      and crust.links.get(first) is some(:cut(_, _) | :torn(_, _))
       and not crust.tears.is_empty()
   }
 
