@@ -1,6 +1,7 @@
 import test_tabs { css, open_tab }
 import ./driver {
-  board_label, cut, finger_down, finger_move, is_floury, open_fresh_dough, start_cut,
+  bake_at_once, board_label, cut, finger_down, finger_move, is_floury, open_fresh_dough, point_at,
+  routes, start_cut, titles,
 }
 
 with test_tabs
@@ -77,9 +78,9 @@ test "whatever other pointers do, the cut is the one that the blade's holder dra
       for finger in 1..=2 { tab.finger_up(finger: finger) }
     }
 
-    driver.point_at(tab, (50, 0))
+    point_at(tab, (50, 0))
     tab.pointer_up()
-    expect tab.texts(css("#guide strong")) == ["Line, 10.0 cm"]
+    expect titles(tab) == ["Line, 10.0 cm"]
     tab.click("Undo")
   }
 }
@@ -98,15 +99,15 @@ test "a cut can be made, chosen and removed with the keys alone" {
   tab.focus(css("#board"))
   for key in ["up", "up", "up", "space", "down", "down", "down"] { tab.press(key) }
   for key in ["left", "left", "left", "left", "space"] { tab.press(key) }
-  expect tab.texts(css("#guide strong, .route"))
-    == ["Line, 2.5 cm", "From 12:00 (1.5 cm out) to 9:00 (2.0 cm out)"]
+  expect titles(tab) == ["Line, 2.5 cm"]
+  expect routes(tab) == ["From 12:00 (1.5 cm out) to 9:00 (2.0 cm out)"]
   for key in ["space", "space", "delete"] { tab.press(key) }
   expect board_label(tab) == "Floured dough with 0 cuts"
 
   // The mouse takes over from a cut that the keys have left half made.
   for key in ["space", "up", "up"] { tab.press(key) }
   cut(tab, (-50, 40), (50, 40))
-  expect tab.texts(css("#guide strong")) == ["Line, 10.0 cm"]
+  expect titles(tab) == ["Line, 10.0 cm"]
 }
 
 test "the keys can make a curve, as the mouse can" {
@@ -118,8 +119,8 @@ test "the keys can make a curve, as the mouse can" {
   for key in ["shift+up", "up", "up", "up", "up", "up", "space"] { tab.press(key) }
 
   // That's 4 cm and then 3 cm, less the corner, which is rounded off.
-  expect tab.texts(css("#guide strong, .route"))
-    == ["Line, 6.8 cm, curved", "From the center through 3:00 (3.4 cm out) to 2:00 (5.0 cm out)"]
+  expect titles(tab) == ["Line, 6.8 cm, curved"]
+  expect routes(tab) == ["From the center through 3:00 (3.4 cm out) to 2:00 (5.0 cm out)"]
 }
 
 test "a cut follows the hand, unless Shift rules it straight" {
@@ -128,12 +129,11 @@ test "a cut follows the hand, unless Shift rules it straight" {
   for is_ruled in [false, true] {
     if is_ruled { tab.key_down("shift") }
     start_cut(tab, (-40, 0), (0, -30))
-    driver.point_at(tab, (40, 0))
+    point_at(tab, (40, 0))
     tab.pointer_up()
   }
 
-  titles = tab.texts(css("#guide strong"))
-  expect titles[0].ends_with("curved") and titles[1] == "Line, 8.0 cm"
+  expect titles(tab)[0].ends_with("curved") and titles(tab)[1] == "Line, 8.0 cm"
 }
 
 test "a saved design that can't be read gives way to the first pattern" {
@@ -149,11 +149,11 @@ test "a saved stroke that's off the loaf isn't loaded, and isn't lost either" {
   tab = open_fresh_dough()
   tab.store(:local, "design", `{"strokes":[{"trail":[{"x":0,"y":0},{"x":0,"y":900}]}]}`)
   tab.reload()
-  expect tab.texts(css(".route")) == ["From the center to 6:00 (9.0 cm out)"]
+  expect routes(tab) == ["From the center to 6:00 (9.0 cm out)"]
 
   off_loaf = `{"strokes":[{"trail":[{"x":1000,"y":1000},{"x":990,"y":900}]}]}`
   tab.store(:local, "design", off_loaf)
-  expect tab.texts(css(".route")) == ["From the center to 6:00 (9.0 cm out)"]
+  expect routes(tab) == ["From the center to 6:00 (9.0 cm out)"]
   tab.reload()
   expect board_label(tab) == "Floured dough with 31 cuts"
   tab.click("Fresh dough")
@@ -174,7 +174,7 @@ test "the page fits a phone, before and after baking" {
   tab = open_tab("/")
   tab.resize(360, 740)
   expect not tab.overflows_horizontally(css("html"))
-  driver.bake_at_once(tab)
+  bake_at_once(tab)
   expect not tab.overflows_horizontally(css("html"))
     and not tab.overflows_horizontally(css(".blooms"))
 }

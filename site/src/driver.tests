@@ -1,4 +1,5 @@
-// Steps for page tests. Places are in millimeters from the middle of the loaf.
+// Steps for page tests, and then the ways to read the page. Places are in millimeters from the
+// middle of the loaf.
 import json
 import test_tabs {
   BoundingBox, BrowserTab, TestColor, TestFile, css, open_blank_tab, open_tab, wait,
@@ -28,8 +29,6 @@ pub fn open_three_cuts() -> BrowserTab {
   for y in [-40, 0, 40] { cut(tab, (-60, y), (60, y)) }
   tab
 }
-
-pub fn summary(tab: BrowserTab) -> Text { tab.texts(css(".summary"))[0] }
 
 // The board is 324 mm wide, or more in proportion to a loaf that's over 26 × 20 cm.
 fn board_width(tab: BrowserTab) -> F64 {
@@ -122,8 +121,6 @@ pub fn save_picture(tab: BrowserTab) -> TestFile {
   tab.downloads()[earlier]
 }
 
-pub fn board_label(tab: BrowserTab) -> Text { tab.name_of(css("#board")) }
-
 pub fn expect_apart(circles: [BoundingBox]) {
   for i, circle in circles {
     // A box takes in the circle's outline, which may touch another's.
@@ -145,19 +142,37 @@ pub fn set_size(tab: BrowserTab, dimension: Str, entry: Str) {
   tab.press("enter")
 }
 
+fn only_text(tab: BrowserTab, target: Str) -> Text {
+  [text] = tab.texts(target) else panic("the page should have just one {target}")
+  text
+}
+
+// The board and its controls.
+
+pub fn board_label(tab: BrowserTab) -> Text { tab.name_of(css("#board")) }
+
+// This names the cuts that are lit, or is "Your next cut".
+pub fn blade_heading(tab: BrowserTab) -> Text { only_text(tab, css("#style-title")) }
+
+// The guide. Each list has an item for each cut.
+
+pub fn summary(tab: BrowserTab) -> Text { only_text(tab, css(".summary")) }
+
+pub fn step_numbers(tab: BrowserTab) -> List<Text> { tab.texts(css(".step-number")) }
+
 pub fn titles(tab: BrowserTab) -> List<Text> { tab.texts(css("#guide strong")) }
 
 pub fn grips(tab: BrowserTab) -> List<Text> { tab.texts(css(".grip")) }
 
 pub fn routes(tab: BrowserTab) -> List<Text> { tab.texts(css(".route")) }
 
-// This names the cuts that are lit, or is "Your next cut".
-pub fn blade_heading(tab: BrowserTab) -> Text { only_text(tab, css("#style-title")) }
+// All four of those, as they run together on the page.
+pub fn whole_steps(tab: BrowserTab) -> List<Text> { tab.texts(css("#guide li")) }
 
-fn only_text(tab: BrowserTab, target: Str) -> Text {
-  [text] = tab.texts(target) else panic("the page should have just one {target}")
-  text
-}
+// This leaves out the repeats.
+pub fn drawn_numbers(tab: BrowserTab) -> List<Text> { tab.texts(css(".drawn .step-number")) }
+
+// The oven. Each list is a column of its table.
 
 pub fn verdict_title(tab: BrowserTab) -> Text { only_text(tab, css(".verdict h2")) }
 

@@ -1,6 +1,7 @@
 import test_tabs { css, open_tab, wait }
 import ../driver {
   bake_at_once, board_label, cut, is_brown, is_floury, open_fresh_dough, start_cut, tap,
+  whole_steps,
 }
 
 with test_tabs
@@ -31,14 +32,14 @@ test "nothing that's done while baking changes the saved design or the guide" {
   tab = open_fresh_dough()
   cut(tab, (-20, 0), (20, 0))
   tap(tab, (0, 0))
-  (saved, guide) = (tab.stored(:local, "design"), tab.texts(css("#guide li")))
+  (saved, guide) = (tab.stored(:local, "design"), whole_steps(tab))
   expect saved is not none and guide.size == 1
 
   // The cut is too short, so this loaf bursts.
   bake_at_once(tab)
   cut(tab, (-50, 40), (50, 40))
   for key in ["delete", "ctrl+z"] { tab.press(key) }
-  expect tab.stored(:local, "design") == saved and tab.texts(css("#guide li")) == guide
+  expect tab.stored(:local, "design") == saved and whole_steps(tab) == guide
   tab.click("Back to the dough")
   expect tab.stored(:local, "design") == saved and is_floury(tab, (30, 0))
 }

@@ -1,6 +1,6 @@
 import random
-import test_tabs { BrowserTab, css, open_tab }
-import ../driver { bake_at_once, cut, open_fresh_dough, tap }
+import test_tabs { BrowserTab, open_tab }
+import ../driver { bake_at_once, cut, grips, open_fresh_dough, step_numbers, tap, titles }
 
 with test_tabs
 
@@ -28,17 +28,10 @@ fn Model.forget(edit self) {
   @future.clear()
 }
 
-fn Model.guide(self) -> List<Text> {
-  List
-    .filled_by(@lines.size, i => {
-      line = @lines[i]
-      [
-        "{i + 1}",
-        "Line, {line.half_length() / 5}.0 cm",
-        "{line.depth} mm deep, blade upright",
-      ].list()
-    })
-    .flat_map(row => row)
+fn expect_guide(tab: BrowserTab, lines: [Line]) {
+  expect step_numbers(tab) == List.filled_by(lines.size, i => "{i + 1}")
+  expect titles(tab) == lines.map(line => "Line, {line.half_length() / 5}.0 cm")
+  expect grips(tab) == lines.map(line => "{line.depth} mm deep, blade upright")
 }
 
 type Move = draw | draw_elsewhere | deepen | remove | undo | redo | reload | bake
@@ -110,10 +103,7 @@ test "whatever is done in two tabs, each one's guide has the lines in the order 
     dice.shuffle(edit shuffled)
     for move in shuffled {
       make(move, dice.below(100), tab, other_tab, edit model)
-      for shown in [tab, other_tab] {
-        expect shown.texts(css(".step-number, #guide strong, .grip")) == model.guide()
-      }
-
+      for shown in [tab, other_tab] { expect_guide(shown, model.lines) }
       expect tab.is_disabled("Undo") == model.past.is_empty()
       expect tab.is_disabled("Redo") == model.future.is_empty()
     }

@@ -1,6 +1,8 @@
 import json
-import test_tabs { css }
-import ../driver { board_label, drag, is_floury, open_fresh_dough, start_drag }
+import test_tabs
+import ../driver {
+  board_label, drag, drawn_numbers, grips, is_floury, open_fresh_dough, routes, start_drag, titles,
+}
 import ../scoring/samples { across }
 
 with test_tabs
@@ -15,13 +17,10 @@ test "a drag that leaves the loaf and comes back is two cuts, and one step for U
   expect not is_floury(tab, (-45, 0)) and not is_floury(tab, (65, 0)) and is_floury(tab, (20, 0))
   expect is_floury(tab, (0, -92))
   tab.pointer_up()
-  expect tab.texts(css("#guide strong, .route")) == [
-    "Line, 9.2 cm",
-    "From the center to 9:00 (9.2 cm out)",
-    "Line, 5.2 cm",
-    "From 3:00 (9.2 cm out) to 3:00 (4.0 cm out)",
-  ]
-  expect tab.texts(css(".drawn .step-number")) == ["1", "2"]
+  expect titles(tab) == ["Line, 9.2 cm", "Line, 5.2 cm"]
+  expect routes(tab)
+    == ["From the center to 9:00 (9.2 cm out)", "From 3:00 (9.2 cm out) to 3:00 (4.0 cm out)"]
+  expect drawn_numbers(tab) == ["1", "2"]
   tab.click("Undo")
   expect board_label(tab) == "Floured dough with 0 cuts"
 }
@@ -32,8 +31,8 @@ test "each piece of a drag has the same blade and repeats" {
   tab.type("Depth", "4")
   tab.type("Copies", "3")
   drag(tab, detour)
-  expect tab.texts(css(".drawn .step-number")) == ["1", "4"]
-  expect tab.texts(css(".grip")) == List.filled(6, "4 mm deep, blade upright")
+  expect drawn_numbers(tab) == ["1", "4"]
+  expect grips(tab) == List.filled(6, "4 mm deep, blade upright")
 }
 
 test "a drag's pieces are all cut if there's room, and otherwise none is" {
@@ -42,7 +41,7 @@ test "a drag's pieces are all cut if there's room, and otherwise none is" {
   no_room = "A loaf has room for 240 cuts. Remove some, or use fewer repeats."
   tab.store(:local, "design", json.encode(Design { strokes: List.filled(238, across(40)) }))
   drag(tab, detour)
-  expect tab.texts(css("#guide strong"))[238..] == ["Line, 9.2 cm", "Line, 5.2 cm"]
+  expect titles(tab)[238..] == ["Line, 9.2 cm", "Line, 5.2 cm"]
   expect not tab.is_visible(no_room)
 
   tab.store(:local, "design", json.encode(Design { strokes: List.filled(239, across(40)) }))
@@ -55,5 +54,5 @@ test "a drag that strays past the top but stays on the loaf is one cut" {
   set_time_limit(120s)
   tab = open_fresh_dough()
   drag(tab, [(-40, 0), (-96, 0), (-90, -33), (-40, -33)])
-  expect tab.texts(css("#guide strong")) == ["Line, 12.8 cm, curved"]
+  expect titles(tab) == ["Line, 12.8 cm, curved"]
 }

@@ -1,8 +1,9 @@
 import json
 import random
-import test_tabs { BrowserTab, css, open_tab }
+import test_tabs { BrowserTab, open_tab }
 import ../driver {
-  bake_at_once, cut, open_design, open_fresh_dough, open_three_cuts, set_size, tap, titles,
+  bake_at_once, cut, grips, open_design, open_fresh_dough, open_three_cuts, set_size, summary, tap,
+  titles,
 }
 import ../scoring/design { Design }
 import ../scoring/samples { across, line }
@@ -25,10 +26,10 @@ test "the baker's design outlasts the classics and a reload, with its loaf and p
   for label in ["Cross", "Bâtard", "Fresh dough", "Short"] { tab.click(label) }
   tab.reload()
   tab.click(bring_back)
-  expect tab.texts(css(".summary")) == ["Round loaf, 20 × 20 cm · Proof: Long · 1 cut"]
+  expect summary(tab) == "Round loaf, 20 × 20 cm · Proof: Long · 1 cut"
   expect titles(tab) == ["Line, 12.0 cm"]
   tab.click("Undo")
-  expect tab.texts(css(".summary")) == ["Oval loaf, 26 × 16 cm · Proof: Short · 0 cuts"]
+  expect summary(tab) == "Oval loaf, 26 × 16 cm · Proof: Short · 0 cuts"
 }
 
 test "a classic that's changed and changed back doesn't take the place of the baker's design" {
@@ -59,7 +60,7 @@ test "a classic with a cut that's left tilted is the baker's design" {
   tab.type("Angle", "45")
   for label in ["The right", "Laurel", bring_back] { tab.click(label) }
   expect titles(tab).size == 46
-  expect tab.texts(css(".grip"))[0] == "10 mm deep, blade at 45°, tip to your left"
+  expect grips(tab)[0] == "10 mm deep, blade at 45°, tip to your left"
 }
 
 test "bringing back a design keeps the baker's work that was on the board" {

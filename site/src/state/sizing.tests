@@ -1,8 +1,8 @@
 import json
 import test_tabs { BrowserTab, css, open_blank_tab, open_tab, wait }
 import ../driver {
-  blade_heading, cut, open_design, open_fresh_dough, open_three_cuts, routes, set_size, summary,
-  tap, titles,
+  blade_heading, cut, grips, open_design, open_fresh_dough, open_three_cuts, routes, set_size,
+  summary, tap, titles, whole_steps,
 }
 import ../scoring/design { Design, Motif, Shape, Style }
 import ../scoring/samples { line, on_round }
@@ -19,12 +19,9 @@ test "a new diameter stretches the cuts, as one step for Undo, and no other entr
   for entry in ["25", "11", "31", "22.5", "", "125", "-20"] {
     set_size(tab, "Diameter", entry)
     expect tab.is_visible(advice) == (entry != "25") and tab.value("Diameter") == "25"
-    expect tab.texts(css(".summary, #guide strong, .grip, .route")) == [
-      "Round loaf, 25 × 25 cm · Proof: Just right · 1 cut",
-      "Line, 15.0 cm",
-      "10 mm deep, blade upright",
-      "From 9:00 (7.5 cm out) to 3:00 (7.5 cm out)",
-    ]
+    expect summary(tab) == "Round loaf, 25 × 25 cm · Proof: Just right · 1 cut"
+    expect titles(tab) == ["Line, 15.0 cm"] and grips(tab) == ["10 mm deep, blade upright"]
+    expect routes(tab) == ["From 9:00 (7.5 cm out) to 3:00 (7.5 cm out)"]
   }
 
   tab.click("Undo")
@@ -46,7 +43,7 @@ test "each shape has its own size, which the classics and a reload leave alone" 
   tab.type("Width", "14")
   tab.click("Cross")
   expect summary(tab).starts_with("Round loaf, 16 × 16 cm") and titles(tab)[0] == "Line, 13.1 cm"
-  expect tab.texts(css(".route"))[0] == "From 12:00 (6.6 cm out) to 6:00 (6.6 cm out)"
+  expect routes(tab)[0] == "From 12:00 (6.6 cm out) to 6:00 (6.6 cm out)"
   expect not tab.is_visible(bring_back)
   tab.reload()
   tab.click("Oval")
@@ -78,7 +75,7 @@ test "a full loaf loses no line by shrinking, and reads just as it did once it's
   drawn = json.try_decode<Design>(tab.stored(:local, "design") else "") else panic("it's stored")
   more = List.filled_by(239, i => line((i % 100 - 50, i / 4 - 30), (i % 100 - 45, i / 4 - 30)))
   tab.store(:local, "design", json.encode(Design { ..drawn, strokes: drawn.strokes + more }))
-  (stored, guide) = (tab.stored(:local, "design"), tab.texts(css(".summary, #guide li")))
+  (stored, guide) = (tab.stored(:local, "design"), [summary(tab)] + whole_steps(tab))
 
   set_size(tab, "Diameter", "12")
   expect titles(tab).size == 240 and titles(tab)[0] == "Line, 0.2 cm"
@@ -90,7 +87,7 @@ test "a full loaf loses no line by shrinking, and reads just as it did once it's
 
   tab.click("Round")
   set_size(tab, "Diameter", "30")
-  expect tab.stored(:local, "design") == stored and tab.texts(css(".summary, #guide li")) == guide
+  expect tab.stored(:local, "design") == stored and [summary(tab)] + whole_steps(tab) == guide
 }
 
 test "designs that were stored before there were sizes open at the usual ones" {
@@ -156,7 +153,7 @@ fn open_with_wheat_lit() -> BrowserTab {
   tab = open_tab("/")
   tab.resize(1280, 900)
   tap(tab, (2, 70))
-  expect tab.texts(css("#style-title")) == ["Cuts 2–18"]
+  expect blade_heading(tab) == "Cuts 2–18"
   tab
 }
 
@@ -208,7 +205,7 @@ test "no entry for a size moves the loaf's controls or changes anything else, wh
     tab.click(next)
     for y in [-25, 0, 25, 70] {
       tap(tab, (-15, if shape == :round { y } else { y * 4 / 5 }))
-      expect (tab.texts(css("#style-title")) == ["Your next cut"]) == (y == 70)
+      expect (blade_heading(tab) == "Your next cut") == (y == 70)
       for typed in [entry, "99", tab.value(dimension)] {
         tab.type(dimension, typed)
         before = tab.bounding_boxes(controls)
@@ -231,7 +228,7 @@ test "a size is its own step for Undo, between changes to the cut that's lit" {
   tab.type("Depth", "6")
   for (size, depth) in [("30", 6), ("30", 4), ("25", 4), ("20", 4), ("20", 10)] {
     expect tab.value("Diameter") == size
-    expect tab.texts(css(".grip")) == ["{depth} mm deep, blade upright"]
+    expect grips(tab) == ["{depth} mm deep, blade upright"]
     tab.click("Undo")
   }
 }

@@ -3,7 +3,7 @@
 import json
 import random
 import test_tabs { BrowserTab, css, open_tab }
-import ../driver { bake_at_once, cut, set_size }
+import ../driver { bake_at_once, cut, set_size, summary, titles }
 import ../scoring/design { Design, Proof, Shape, Sizes }
 import ../scoring/guide
 import ../scoring/patterns { Pattern }
@@ -38,14 +38,14 @@ fn Model.forget(edit self) {
 }
 
 fn Model.guide(self) -> List<Text> {
-  titles = guide.steps(@board).map(step => step.title())
+  steps = guide.steps(@board).map(step => step.title())
   sizes = @board.sizes
   loaf = match @board.shape {
     :round => "Round loaf, {sizes.diameter} × {sizes.diameter} cm"
     :oval => "Oval loaf, {sizes.length} × {sizes.width} cm"
   }
 
-  ["{loaf} · Proof: {@board.proofing.label} · {titles.size.with_noun("cut", "cuts")}"] + titles
+  ["{loaf} · Proof: {@board.proofing.label} · {steps.size.with_noun("cut", "cuts")}"] + steps
 }
 
 type Move =
@@ -157,7 +157,7 @@ test "whatever is done in two tabs, the design and the one that's kept are the m
       for shown in tabs {
         expect shown.texts(css("[aria-label='Proof'] [aria-pressed='true']"))
           == [model.board.proofing.label]
-        expect shown.texts(css(".summary, #guide strong")) == model.guide()
+        expect [summary(shown)] + titles(shown) == model.guide()
         expect shown.is_visible("Bring back my design") == (model.kept is not none)
       }
 
@@ -168,6 +168,6 @@ test "whatever is done in two tabs, the design and the one that's kept are the m
 
     // Whatever came last, one click after a reload gives what was kept.
     for move in [Move.reload, :bring_back] { make(move, 0, tab, edit model) }
-    expect tab.texts(css(".summary, #guide strong")) == model.guide()
+    expect [summary(tab)] + titles(tab) == model.guide()
   }
 }

@@ -20,7 +20,7 @@ test "a big loaf is whole on the board, and is cut and measured in its own milli
   start_cut(tab, (-120, -30), (120, -30))
   expect not is_floury(tab, (0, -30))
   tab.pointer_up()
-  expect not is_floury(tab, (0, -30)) and tab.texts(css("#guide strong")) == ["Line, 24.0 cm"]
+  expect not is_floury(tab, (0, -30)) and titles(tab) == ["Line, 24.0 cm"]
   tap(tab, (110, -30))
   tab.click("Remove")
 

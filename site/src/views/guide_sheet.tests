@@ -1,5 +1,8 @@
 import test_tabs { BrowserTab, css, open_tab }
-import ../driver { cut, expect_apart, is_inside, open_design, open_fresh_dough }
+import ../driver {
+  cut, expect_apart, is_inside, open_design, open_fresh_dough, routes, step_numbers, summary,
+  titles, whole_steps,
+}
 import ../scoring/design { Design }
 import ../scoring/samples { crowds, on_oval, on_round }
 
@@ -15,11 +18,13 @@ test "the guide lists and draws each cut once, in the order that it was made" {
   cut(tab, (-70, 0), (70, 0))
   tab.click("Undo")
   cut(tab, (0, -60), (0, 0))
-  expect tab.texts(css(".summary")) == ["Round loaf, 20 × 20 cm · Proof: Just right · 2 cuts"]
-  expect tab.texts(css(".step-number")) == ["1", "2"]
-  expect tab.texts(css("#guide strong")) == ["Line, 8.0 cm", "Line, 6.0 cm"]
-  expect tab.texts(css(".route"))
+  expect summary(tab) == "Round loaf, 20 × 20 cm · Proof: Just right · 2 cuts"
+  expect step_numbers(tab) == ["1", "2"]
+  expect titles(tab) == ["Line, 8.0 cm", "Line, 6.0 cm"]
+  expect routes(tab)
     == ["From 4:30 (5.7 cm out) to 7:30 (5.7 cm out)", "From 12:00 (6.0 cm out) to the center"]
+  expect whole_steps(tab)[1]
+    == "2 Line, 6.0 cm · 10 mm deep, blade upright From 12:00 (6.0 cm out) to the center"
   expect tab.attribute(css("#guide polyline:first-of-type"), "points") == "40.0,40.0 -40.0,40.0"
   expect tab.attribute(css("#guide .label", text: "2"), "transform") == "translate(0.0,-60.0)"
 
@@ -34,7 +39,7 @@ test "no number in a classic's diagram hides another" {
   for pattern in ["Window", "Harvest", "Cross", "Laurel", "Swirl", "Bâtard"] {
     tab.click(pattern)
     circles = tab.bounding_boxes(css("#guide .label circle"))
-    expect circles.size == tab.count(css("#guide li"))
+    expect circles.size == whole_steps(tab).size
     if pattern == "Window" { expect tab.count(css("#guide line")) >= 4 }
     expect_apart(circles)
   }
@@ -58,7 +63,7 @@ test "all 240 numbers can be read in the diagram, whatever the loaf's size" {
 }
 
 fn reading(tab: BrowserTab, number: Int) -> List<Text> {
-  tab.texts(css("#guide strong, .route"))[2 * number - 2..2 * number].list()
+  [titles(tab)[number - 1], routes(tab)[number - 1]]
 }
 
 test "a gentle bow is called curved, and its route says which way it goes" {

@@ -1,5 +1,8 @@
 import test_tabs { css }
-import ../driver { board_label, cut, grips, is_floury, open_fresh_dough, tap, titles }
+import ../driver {
+  blade_heading, board_label, cut, grips, is_floury, open_fresh_dough, step_numbers, summary, tap,
+  titles,
+}
 
 with test_tabs
 
@@ -13,8 +16,7 @@ test "each cut keeps the blade that it was made with" {
   cut(tab, (-50, 30), (50, 30))
   expect tab.texts(css("output")) == ["4 mm", "30°", "1 ×"]
   expect tab.attribute(css(".blade-picture g"), "transform") == "rotate(-60) translate(0 4)"
-  expect tab.texts(css(".grip"))
-    == ["10 mm deep, blade upright", "4 mm deep, blade at 30°, tip toward you"]
+  expect grips(tab) == ["10 mm deep, blade upright", "4 mm deep, blade at 30°, tip toward you"]
 }
 
 test "a tapped cut can be repeated, and keeps its place in the order" {
@@ -25,15 +27,15 @@ test "a tapped cut can be repeated, and keeps its place in the order" {
   tap(tab, (0, -28))
   tab.click("Wheat ear")
   tab.type("Grains", "2")
-  expect tab.texts(css("#style-title")) == ["Cuts 1–5"]
-  expect tab.texts(css("#guide strong")) == [
+  expect blade_heading(tab) == "Cuts 1–5"
+  expect titles(tab) == [
     "Stem, 8.0 cm", "Grain, 1.7 cm", "Grain, 1.7 cm", "Grain, 1.4 cm", "Grain, 1.4 cm",
     "Line, 10.0 cm",
   ]
   tab.click("Done")
   expect tab.texts(css("output")) == ["10 mm", "90°", "1 ×"]
   tab.click("Undo")
-  expect tab.texts(css("#guide strong")) == ["Line, 8.0 cm", "Line, 10.0 cm"]
+  expect titles(tab) == ["Line, 8.0 cm", "Line, 10.0 cm"]
 }
 
 test "only a line that becomes a leaf or a wheat ear is made shallow" {
@@ -62,7 +64,7 @@ test "tapping the lit cut again doesn't split its changes into two steps for Und
   }
 
   tab.click("Undo")
-  expect tab.texts(css(".grip")) == ["10 mm deep, blade upright"]
+  expect grips(tab) == ["10 mm deep, blade upright"]
 }
 
 test "removing a cut renumbers the rest, and doing it twice removes no other" {
@@ -73,12 +75,12 @@ test "removing a cut renumbers the rest, and doing it twice removes no other" {
   tap(tab, (0, -30))
   tab.click("Remove")
   tab.press("delete")
-  expect tab.texts(css(".step-number, #guide strong")) == ["1", "Line, 10.0 cm"]
+  expect step_numbers(tab) == ["1"] and titles(tab) == ["Line, 10.0 cm"]
 
   // Undo moves the cuts, so it lets go of the one that was chosen.
   tap(tab, (0, 30))
   tab.click("Undo")
-  expect tab.texts(css("#style-title")) == ["Your next cut"]
+  expect blade_heading(tab) == "Your next cut"
 }
 
 test "a second pass that lies along the first can be tapped and removed" {
@@ -88,11 +90,11 @@ test "a second pass that lies along the first can be tapped and removed" {
   cut(tab, (-40, 0), (40, 0))
   for title in ["Cut 1", "Cut 2", "Cut 1", "Cut 2"] {
     tap(tab, (0, 0))
-    expect tab.texts(css("#style-title")) == [title]
+    expect blade_heading(tab) == title
   }
 
   tab.click("Remove")
-  expect tab.texts(css("#guide strong")) == ["Line, 12.0 cm"]
+  expect titles(tab) == ["Line, 12.0 cm"]
 }
 
 test "a cut that would overcrowd the loaf is refused, with the reason" {
@@ -121,6 +123,6 @@ test "a design stretches to fit an oval loaf" {
   expect not is_floury(tab, (-108, 0))
   tab.click("Oval")
   expect is_floury(tab, (-108, 0))
-  expect tab.texts(css(".summary, #guide strong"))
-    == ["Oval loaf, 26 × 16 cm · Proof: Just right · 1 cut", "Line, 13.0 cm"]
+  expect summary(tab) == "Oval loaf, 26 × 16 cm · Proof: Just right · 1 cut"
+  expect titles(tab) == ["Line, 13.0 cm"]
 }

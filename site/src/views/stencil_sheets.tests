@@ -1,5 +1,7 @@
 import test_tabs { BoundingBox, BrowserTab, css, open_tab }
-import ../driver { cut, expect_apart, is_inside, open_design, open_fresh_dough, set_size }
+import ../driver {
+  cut, expect_apart, is_inside, open_design, open_fresh_dough, set_size, step_numbers,
+}
 import ../scoring/design { Design }
 import ../scoring/geometry { Point, distance_to_path, point }
 import ../scoring/patterns { Pattern }
@@ -102,7 +104,7 @@ test "four sheets are in reading order, and have each of the guide's cuts under 
   steps = guide.steps(design)
   for i, (x, y) in [(185.0, 235.0), (5.0, 235.0), (185.0, 5.0), (5.0, 5.0)] {
     expect tab.texts(on_sheet(i + 1, "strong")) == ["Sheet {i + 1} of 4"]
-    expect tab.texts(on_sheet(i + 1, ".label")) == tab.texts(css(".step-number"))
+    expect tab.texts(on_sheet(i + 1, ".label")) == step_numbers(tab)
     (strokes, numbers) = (printed(tab, i + 1, "polyline"), printed(tab, i + 1, ".label circle"))
     expect strokes.size == steps.size
     for n, step in steps {
