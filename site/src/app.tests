@@ -1,8 +1,5 @@
 import test_tabs { css, open_tab }
-import ./driver {
-  bake_at_once, board_label, cut, finger_down, finger_move, is_floury, open_fresh_dough, point_at,
-  routes, start_cut, titles,
-}
+import ./driver { bake_at_once, board_label, cut, finger_down, finger_move, is_floury, open_fresh_dough, point_at, routes, start_cut, titles }
 
 with test_tabs
 

@@ -154,6 +154,11 @@ pub fn board_label(tab: BrowserTab) -> Text { tab.name_of(css("#board")) }
 // This names the cuts that are lit, or is "Your next cut".
 pub fn blade_heading(tab: BrowserTab) -> Text { only_text(tab, css("#style-title")) }
 
+// This is the dough's row, or the oven's while the loaf is in it.
+pub fn pressed_proof(tab: BrowserTab) -> Text {
+  only_text(tab, css("[aria-label=Proof] [aria-pressed=true]"))
+}
+
 // The guide. Each list has an item for each cut.
 
 pub fn summary(tab: BrowserTab) -> Text { only_text(tab, css(".summary")) }
@@ -180,8 +185,15 @@ pub fn verdict_detail(tab: BrowserTab) -> Text { only_text(tab, css(".verdict [r
 
 pub fn worst_strain(tab: BrowserTab) -> Text { only_text(tab, css("#strain strong")) }
 
+pub fn row_names(tab: BrowserTab) -> List<Text> { tab.texts(css(".blooms td button")) }
+
 pub fn widths(tab: BrowserTab) -> List<Text> { tab.texts(css(".blooms td:nth-child(2)")) }
 
 pub fn ears(tab: BrowserTab) -> List<Text> { tab.texts(css(".blooms td:nth-child(3)")) }
 
 pub fn shares(tab: BrowserTab) -> List<Text> { tab.texts(css(".blooms td:nth-child(4)")) }
+
+// The number in a figure such as "30.2 mm" or "83%".
+pub fn number_in(figure: Str) -> F64 {
+  figure.replace(" mm", "").replace("%", "").to_float() else panic("{figure} isn't a number")
+}

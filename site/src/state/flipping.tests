@@ -1,8 +1,8 @@
 // Flipping between proofs while the loaf is in the oven.
 import test_tabs { BrowserTab, css, open_tab, wait }
 import ../driver {
-  bake_at_once, board_label, cut, is_brown_now, open_design, open_fresh_dough, save_picture,
-  set_size, summary,
+  bake_at_once, board_label, cut, is_brown_now, open_design, open_fresh_dough, pressed_proof,
+  row_names, save_picture, set_size, summary, verdict_detail, verdict_title, widths, worst_strain,
 }
 import ../scoring/design { Design, Proof }
 import ../scoring/samples { across, on_oval }
@@ -24,21 +24,18 @@ fn flip(tab: BrowserTab, label: Str) {
   wait(1s)
 }
 
-fn pressed(tab: BrowserTab) -> List<Text> {
-  tab.texts(css("[aria-label=Proof] [aria-pressed=true]"))
-}
-
 // The pressed button, the verdict, the strain, and each row's name and width.
 fn findings(tab: BrowserTab) -> List<Text> {
-  pressed(tab)
-    + tab.texts(css(".verdict h2, #strain strong, .blooms td button, .blooms td:nth-child(2)"))
+  var found: List<Text> = [pressed_proof(tab), verdict_title(tab), worst_strain(tab)]
+  for row, name in row_names(tab) { found += [name, widths(tab)[row]] }
+  found
 }
 
 fn expect_short_slash(tab: BrowserTab) {
-  expect pressed(tab) == ["Short"] and tab.texts(css(".verdict h2")) == ["The crust burst"]
-  expect tab.has_text(css(".verdict"), "It gave way at minute 16, starting from 1:00 (3.3 cm out)")
-  expect tab.texts(css(".blooms td button, .blooms td:nth-child(2)"))
-    == ["Cut 1", "33.0 mm", "Burst", "27.9 mm"]
+  expect pressed_proof(tab) == "Short" and verdict_title(tab) == "The crust burst"
+  expect verdict_detail(tab)
+    .starts_with("It gave way at minute 16, starting from 1:00 (3.3 cm out)")
+  expect row_names(tab) == ["Cut 1", "Burst"] and widths(tab) == ["33.0 mm", "27.9 mm"]
   expect tab.value(clock) == "40"
 }
 
@@ -114,12 +111,12 @@ test "each bake starts with the dough's proof, which the oven's row leaves alone
   expect findings(tab) == ["Long", "It held, but only just", "93%"]
   for (label, minute) in [("Just right", "11"), ("Short", "8.5")] {
     flip(tab, label)
-    expect tab.has_text(css(".verdict"), "It gave way at minute {minute},")
+    expect verdict_detail(tab).starts_with("It gave way at minute {minute},")
     expect summary(tab) == on_dough
   }
 
   tab.click("Back to the dough")
-  expect pressed(tab) == ["Long"]
+  expect pressed_proof(tab) == "Long"
   bake_at_once(tab)
   expect findings(tab) == ["Long", "It held, but only just", "93%"]
 }
@@ -148,7 +145,7 @@ test "a proof that's chosen before the first bake is ready starts as that would 
   tab.set_frame_rate(2)
   tab.set_reduced_motion(is_reduced)
   tab.click("Bake it")
-  expect tab.is_visible(heating) and pressed(tab) == ["Just right"]
+  expect tab.is_visible(heating) and pressed_proof(tab) == "Just right"
   tab.click("Short")
   wait(20ms)
   if not is_reduced {
@@ -165,7 +162,7 @@ test "a change from another tab starts the bake again, at that dough's proof" {
   bake_at_once(tab)
   other = open_tab("/")
   flip(tab, "Short")
-  expect pressed(other) == ["Just right"]
+  expect pressed_proof(other) == "Just right"
   tab.type(clock, "12")
   tab.click("Just right")
   flip(other, "Long")
@@ -232,12 +229,12 @@ test "the table keeps its order from one proof to the next" {
   cut(tab, (-40, 50), (40, 50))
   bake_at_once(tab)
   tab.click(css(".blooms th:nth-child(2) button"))
-  expect tab.texts(css(".blooms td button")) == ["Cut 2", "Cut 1"]
+  expect row_names(tab) == ["Cut 2", "Cut 1"]
   tab.click("Long")
   expect tab.is_visible(heating) and not tab.is_visible("Where the rise went")
   wait(1s)
   expect tab.is_visible("Where the rise went")
-  expect tab.texts(css(".blooms td button")) == ["Cut 2", "Cut 1"]
+  expect row_names(tab) == ["Cut 2", "Cut 1"]
 }
 
 test "the last click wins, and the saved picture is that loaf's" {
@@ -271,7 +268,7 @@ test "the last click wins, and the saved picture is that loaf's" {
 
 // All that the panel says at each half minute. This leaves the clock late in the rise.
 fn wind_through(tab: BrowserTab) -> List<Text> {
-  var said = pressed(tab)
+  var said: List<Text> = [pressed_proof(tab)]
   for step in 0..=80 {
     tab.type(clock, "{F64(step) / 2.0}")
     said += tab.texts(css(".panel"))
@@ -314,7 +311,7 @@ fn proofing_in_picture(tab: BrowserTab) -> Text? {
 }
 
 fn proofing_in_table(tab: BrowserTab) -> Text? {
-  match (try tab.texts(css(".blooms td:nth-child(2)")).first())[..] {
+  match (try widths(tab).first())[..] {
     "33.0 mm" => "Short"
     "30.2 mm" => "Just right"
     "21.1 mm" => "Long"
@@ -332,7 +329,7 @@ test "however soon the next click comes, no proof's loaf or figures show under a
     for label in ["Short", "Long", "Just right"] {
       tab.click(label)
       always(
-        () => pressed(tab) == [label]
+        () => pressed_proof(tab) == label
           and (proofing_in_picture(tab) else label) == label
           and (proofing_in_table(tab) else label) == label,
         () => wait(delay),

@@ -1,8 +1,6 @@
 import json
 import test_tabs
-import ../driver {
-  board_label, drag, drawn_numbers, grips, is_floury, open_fresh_dough, routes, start_drag, titles,
-}
+import ../driver { board_label, drag, drawn_numbers, grips, is_floury, open_fresh_dough, routes, start_drag, titles }
 import ../scoring/samples { across }
 
 with test_tabs

@@ -1,9 +1,6 @@
 import json
 import test_tabs { BrowserTab, css, open_blank_tab, open_tab, wait }
-import ../driver {
-  blade_heading, cut, grips, open_design, open_fresh_dough, open_three_cuts, routes, set_size,
-  summary, tap, titles, whole_steps,
-}
+import ../driver { blade_heading, cut, grips, open_design, open_fresh_dough, open_three_cuts, routes, set_size, summary, tap, titles, whole_steps }
 import ../scoring/design { Design, Motif, Shape, Style }
 import ../scoring/samples { line, on_round }
 

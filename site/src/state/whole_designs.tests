@@ -2,8 +2,8 @@
 // proof, and the design that's kept.
 import json
 import random
-import test_tabs { BrowserTab, css, open_tab }
-import ../driver { bake_at_once, cut, set_size, summary, titles }
+import test_tabs { BrowserTab, open_tab }
+import ../driver { bake_at_once, cut, pressed_proof, set_size, summary, titles }
 import ../scoring/design { Design, Proof, Shape, Sizes }
 import ../scoring/guide
 import ../scoring/patterns { Pattern }
@@ -155,8 +155,7 @@ test "whatever is done in two tabs, the design and the one that's kept are the m
         + shuffled {
       make(move, dice.below(100), tab, edit model)
       for shown in tabs {
-        expect shown.texts(css("[aria-label='Proof'] [aria-pressed='true']"))
-          == [model.board.proofing.label]
+        expect pressed_proof(shown) == model.board.proofing.label
         expect [summary(shown)] + titles(shown) == model.guide()
         expect shown.is_visible("Bring back my design") == (model.kept is not none)
       }

@@ -1,7 +1,7 @@
 import test_tabs { BoundingBox, BrowserTab, css, open_blank_tab, wait }
 import ../driver {
-  bake_at_once, cut, finger_down, finger_move, is_brown, is_floury, is_inside, open_design,
-  start_cut, tap, titles,
+  bake_at_once, cut, finger_down, finger_move, is_brown, is_floury, is_inside, number_in,
+  open_design, start_cut, tap, titles, widths,
 }
 import ../scoring/design { Design }
 import ../scoring/samples { on_oval, on_round }
@@ -26,8 +26,7 @@ test "a big loaf is whole on the board, and is cut and measured in its own milli
 
   cut(tab, (-120, 0), (120, 0))
   bake_at_once(tab)
-  width = tab.texts(css(".blooms td:nth-child(2)"))[0].replace(" mm", "").to_float() else 0.0
-  half = (width / 2.0).round().to_int_clamped()
+  half = (number_in(widths(tab)[0]) / 2.0).round().to_int_clamped()
   expect half > 17 and is_brown(tab, (0, half - 3)) and not is_brown(tab, (0, half + 5))
 
   // The baked loaf's sides are brown, and there's board beyond them. Save a picture saves all this.

@@ -1,14 +1,10 @@
 import test_tabs { css, open_tab, wait }
 import ../driver {
-  bake_at_once, cut, ears, is_brown, open_fresh_dough, save_picture, shares, verdict_detail,
-  verdict_title, widths, worst_strain,
+  bake_at_once, cut, ears, is_brown, number_in, open_fresh_dough, row_names, save_picture, shares,
+  verdict_detail, verdict_title, widths, worst_strain,
 }
 
 with test_tabs
-
-fn number_in(cell: Str) -> F64 {
-  cell.replace(" mm", "").replace("%", "").to_float() else panic("{cell} isn't a number")
-}
 
 test "the table's figures agree with the loaf that's drawn" {
   set_time_limit(120s)
@@ -17,20 +13,19 @@ test "the table's figures agree with the loaf that's drawn" {
   tab.type("Depth", "2")
   cut(tab, (-40, 50), (40, 50))
   bake_at_once(tab)
-  expect tab.texts(css(".verdict h2")) == ["A clean bake"]
-  expect tab.texts(css(".blooms td button")) == ["Cut 1", "Cut 2"]
+  expect verdict_title(tab) == "A clean bake"
+  expect row_names(tab) == ["Cut 1", "Cut 2"]
   expect not tab.overflows_horizontally(css(".blooms"))
-  expect tab.texts(css(".blooms td:nth-child(3)")) == ["none", "none"]
+  expect ears(tab) == ["none", "none"]
 
-  widths = tab.texts(css(".blooms td:nth-child(2)")).map(cell => number_in(cell))
-  half = (widths[0] / 2.0).round().to_int_clamped()
-  expect half > 10 and widths[1] < 1.0
+  half = (number_in(widths(tab)[0]) / 2.0).round().to_int_clamped()
+  expect half > 10 and number_in(widths(tab)[1]) < 1.0
   for side in [-1, 1] {
     expect is_brown(tab, (0, side * (half - 2))) and not is_brown(tab, (0, side * (half + 4)))
   }
 
-  shares = tab.texts(css(".blooms td:nth-child(4)")).map(cell => number_in(cell))
-  expect shares[0] > 97.0 and shares[0] + shares[1] == 100.0
+  percents = shares(tab).map(share => number_in(share))
+  expect percents[0] > 97.0 and percents[0] + percents[1] == 100.0
 
   tab.click("Point out Cut 1")
   expect not is_brown(tab, (0, 0))
@@ -44,9 +39,8 @@ test "a line that's cut there and back is one gash in the table" {
   cut(tab, (-60, 0), (60, 0))
   cut(tab, (60, 0), (-60, 0))
   bake_at_once(tab)
-  widths = tab.texts(css(".blooms td:nth-child(2)")).map(cell => number_in(cell).round())
-  expect widths == [37.0, 0.0]
-  expect tab.texts(css(".blooms td:nth-child(4)")) == ["100%", "0%"]
+  expect widths(tab).map(width => number_in(width).round()) == [37.0, 0.0]
+  expect shares(tab) == ["100%", "0%"]
 }
 
 test "a deeper second pass takes over a gash, and a cut that crosses it keeps its own" {
@@ -73,10 +67,10 @@ test "two mirror images that cross read alike in the table, whichever was drawn 
     tab = open_fresh_dough()
     for end in [first, -first] { cut(tab, (-80, -end), (80, end)) }
     bake_at_once(tab)
-    expect tab.texts(css("#strain strong")) == [strain]
-    widths = tab.texts(css(".blooms td:nth-child(2)")).map(cell => number_in(cell))
+    expect worst_strain(tab) == strain
+    millimeters = widths(tab).map(width => number_in(width))
     tab.close()
-    widths
+    millimeters
   }) else panic("there are two orders")
 
   expect falling[0].is_near(falling[1], 2.0) and rising[0].is_near(rising[1], 2.0)
@@ -89,24 +83,24 @@ test "a retraced gash and Harvest's ear keep their figures" {
   tab.type("Depth", "8")
   for _ in 0..2 { cut(tab, (-80, 0), (80, 0)) }
   bake_at_once(tab)
-  figures = css("#strain strong, .blooms td:nth-child(2)")
-  expect tab.texts(figures) == ["83%", "30.2 mm", "0.0 mm"]
+  expect worst_strain(tab) == "83%" and widths(tab) == ["30.2 mm", "0.0 mm"]
   for label in ["Back to the dough", "Harvest"] { tab.click(label) }
   bake_at_once(tab)
-  expect tab.texts(figures)[..2] == ["69%", "27.3 mm"]
+  expect worst_strain(tab) == "69%" and widths(tab)[0] == "27.3 mm"
 }
 
 test "an uncut loaf bursts, and its strain nears the limit just before" {
   set_time_limit(120s)
   tab = open_fresh_dough()
   bake_at_once(tab)
-  expect tab.has_text(css(".verdict"), "It gave way at minute 11, starting from 3:30 (1.4 cm out).")
-  expect tab.texts(css(".blooms td button, .blooms td:nth-child(4)")) == ["Burst", "100%"]
+  expect verdict_detail(tab)
+    .starts_with("It gave way at minute 11, starting from 3:30 (1.4 cm out).")
+  expect row_names(tab) == ["Burst"] and shares(tab) == ["100%"]
   expect is_brown(tab, (15, 2))
   tab.type("Minutes in the oven", "10.5")
   wait(1s)
   expect tab.is_visible("Rising") and tab.is_visible("Nothing has opened.")
-  expect 95.0 < number_in(tab.texts(css("#strain strong"))[0]) <= 100.0
+  expect 95.0 < number_in(worst_strain(tab)) <= 100.0
   expect not is_brown(tab, (15, 2))
 }
 
@@ -139,7 +133,7 @@ test "a tilted blade raises an ear as high as it undercut the crust" {
   tab.type("Angle", "60")
   cut(tab, (-80, 0), (80, 0))
   bake_at_once(tab)
-  expect tab.texts(css(".blooms td:nth-child(3)")) == ["5 mm"]
+  expect ears(tab) == ["5 mm"]
 }
 
 test "after a long proof, even an uncut loaf has too little rise to burst" {
@@ -147,5 +141,5 @@ test "after a long proof, even an uncut loaf has too little rise to burst" {
   tab = open_fresh_dough()
   tab.click("Long")
   bake_at_once(tab)
-  expect tab.texts(css(".verdict h2")) == ["It held, but only just"]
+  expect verdict_title(tab) == "It held, but only just"
 }

@@ -1,5 +1,5 @@
-import test_tabs { css, open_tab }
-import ../driver { summary }
+import test_tabs { open_tab }
+import ../driver { pressed_proof, summary }
 
 with test_tabs
 
@@ -19,7 +19,7 @@ test "a classic leaves the proof as it is, and the guide gives it on screen and 
   tab = open_tab("/")
   tab.click("Short")
   tab.click("Bâtard")
-  expect tab.texts(css("[aria-label='Proof'] [aria-pressed='true']")) == ["Short"]
+  expect pressed_proof(tab) == "Short"
   expected = "Oval loaf, 26 × 16 cm · Proof: Short · 20 cuts"
   expect tab.is_visible(expected)
   tab.set_printing(true)

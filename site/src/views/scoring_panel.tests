@@ -1,8 +1,5 @@
 import test_tabs { css }
-import ../driver {
-  blade_heading, board_label, cut, grips, is_floury, open_fresh_dough, step_numbers, summary, tap,
-  titles,
-}
+import ../driver { blade_heading, board_label, cut, grips, is_floury, open_fresh_dough, step_numbers, summary, tap, titles }
 
 with test_tabs
 
