@@ -7,24 +7,30 @@ import ../scoring/samples { across, line, through, usual_oval, usual_round }
 import ../scoring/tracing { trails_of }
 import ./opening { Opening }
 
-// How wide each cut is along its length after a usual rise, if the crust holds.
-fn profiles(strokes: [Stroke], shape: Shape = :round) -> List<List<F64>> {
+// How a cut has opened: its width at even steps along its length, and its area.
+data Reading { profile: List<F64>, area: F64 }
+
+fn Reading.widest(self) -> F64 { @profile.max() else 0.0 }
+
+// These are after a usual rise, if the crust holds.
+fn readings(strokes: [Stroke], shape: Shape = :round) -> List<Reading> {
   cuts = cuts_of(Design { shape, strokes })
   crust = Crust.scored(Footprint(shape, Sizes {}), cuts)
+  tension = crust.tension(1.0)
   List.filled_by(cuts.size, i => {
-    sections = Opening.of_cut(crust, i, cuts[i].path).sections
-    tension = crust.tension(1.0)
-    sections.map(section => section.gap * tension)
+    opening = Opening.of_cut(crust, i, cuts[i].path)
+    profile = opening.sections.map(section => section.gap * tension)
+    Reading { profile, area: opening.area * tension }
   })
 }
 
 fn widths(strokes: [Stroke], shape: Shape = :round) -> List<F64> {
-  profiles(strokes, shape: shape).map(profile => profile.max() else 0.0)
+  readings(strokes, shape: shape).map(reading => reading.widest())
 }
 
 // The sections are evenly spaced, so this is in proportion to the area that has opened.
 fn total_opening(strokes: [Stroke]) -> F64 {
-  math.sum_of(profiles(strokes).flat_map(profile => profile), width => width)
+  math.sum_of(readings(strokes).flat_map(reading => reading.profile), width => width)
 }
 
 fn worst_strain(strokes: [Stroke]) -> Int {
@@ -122,17 +128,6 @@ fn arc(at: Point, degrees: F64, bend: F64, reach: Int, style: Style) -> Stroke {
   Stroke { trail: trails_of(usual_round, track)[0], style }
 }
 
-// How wide each cut opens, and over what area.
-fn readings(strokes: [Stroke]) -> List<(F64, F64)> {
-  cuts = cuts_of(Design { strokes })
-  crust = Crust.scored(usual_round, cuts)
-  List.filled_by(cuts.size, i => {
-    opening = Opening.of_cut(crust, i, cuts[i].path)
-    widest = opening.sections.map(section => section.gap).max() else 0.0
-    (widest * crust.tension(1.0), opening.area * crust.tension(1.0))
-  })
-}
-
 test "the order of cuts that cross changes no cut's width or area" {
   set_time_limit(120s)
   var dice = random.new(u64(each(0..24)))
@@ -146,8 +141,9 @@ test "the order of cuts that cross changes no cut's width or area" {
   }
 
   (drawn, reversed) = (readings(strokes), readings(strokes.reversed()).reversed())
-  for i, (width, area) in drawn {
-    expect width.is_near(reversed[i].0, 0.01) and area.is_near(reversed[i].1, 0.01)
+  for i, reading in drawn {
+    expect reading.widest().is_near(reversed[i].widest(), 0.01)
+    expect reading.area.is_near(reversed[i].area, 0.01)
   }
 }
 

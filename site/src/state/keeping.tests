@@ -1,7 +1,10 @@
 import json
 import random
 import test_tabs { BrowserTab, open_tab }
-import ../driver { bake_at_once, cut, grips, open_design, open_fresh_dough, open_three_cuts, set_size, summary, tap, titles }
+import ../driver {
+  bake_at_once, cut, grips, open_design, open_fresh_dough, open_three_cuts, set_size, summary, tap,
+  titles,
+}
 import ../scoring/design { Design }
 import ../scoring/samples { across, line }
 
@@ -179,12 +182,19 @@ test "a design that was replaced while storage was full is stored with the next 
 // Chromium stores this many characters for a site.
 const quota = 5 * 1024 * 1024
 
+// The test browser itself uses about 110 of the characters that are left.
+fn fill_storage(tab: BrowserTab, leaving: Int) {
+  used = tab.stored_keys(:local).sum(key => key.size + (tab.stored(:local, key)?.size else 0))
+  tab.store(:local, "filler", "x".repeat(quota - used - "filler".size - leaving))
+}
+
+fn free_storage(tab: BrowserTab) { tab.store(:local, "filler", none) }
+
 test "with no room for a second copy, the baker's design is kept or else stays on the board" {
   set_time_limit(120s)
   tab = open_tab("/")
-  own = json.encode(Design { strokes: List.filled(20, across(0)) })
-  tab.store(:local, "design", own)
-  tab.store(:local, "filler", "x".repeat(quota - own.size - json.encode(Design {}).size - 150))
+  tab.store(:local, "design", json.encode(Design { strokes: List.filled(20, across(0)) }))
+  fill_storage(tab, json.encode(Design {}).size + 150)
 
   // Uncut dough fits in what's left, but a classic doesn't.
   tab.click("Cross")
@@ -208,7 +218,7 @@ test "undoing a swap doesn't save over a design that there's no room to keep" {
 
   // Something else takes the kept design's room, and a little more.
   tab.store(:local, "kept", none)
-  tab.store(:local, "filler", "x".repeat(quota - large.size - 200))
+  fill_storage(tab, 150)
   tab.click("Undo")
   expect tab.is_visible(no_room) and tab.is_enabled("Undo") and tab.is_disabled("Redo")
   tab.reload()
@@ -226,18 +236,12 @@ test "a Redo of a swap that there's no room for is refused, and works once there
   expect tab.is_visible(no_room) and titles(tab).size == 20
   expect tab.is_disabled("Undo") and tab.is_enabled("Redo")
 
-  tab.store(:local, "filler", none)
+  free_storage(tab)
   tab.click("Redo")
   expect titles(tab).size == 2
   tab.reload()
   tab.click(bring_back)
   expect titles(tab).size == 20
-}
-
-// The test browser itself uses about 110 of the characters that are left.
-fn fill_storage(tab: BrowserTab, leaving: Int) {
-  used = tab.stored_keys(:local).sum(key => key.size + (tab.stored(:local, key)?.size else 0))
-  tab.store(:local, "filler", "x".repeat(quota - used - "filler".size - leaving))
 }
 
 test "a classic that there's no room for is no step for Undo or Redo" {
@@ -271,7 +275,7 @@ fn make(move: Move, tab: BrowserTab) {
     :draw_unsaved => {
       fill_storage(tab, 150)
       cut(tab, (0, -40), (0, 40))
-      tab.store(:local, "filler", none)
+      free_storage(tab)
     }
     :undo => tab.press("ctrl+z")
     :redo => tab.press("ctrl+shift+z")
@@ -296,7 +300,7 @@ test "after a refusal, the page goes on just like one where nothing was tried" {
     fill_storage(tried, 150)
     tried.click("Cross")
     expect tried.is_visible(no_room)
-    tried.store(:local, "filler", none)
+    free_storage(tried)
     expect_alike(tried, untried)
   }
 
