@@ -1,10 +1,7 @@
 import json
 import random
 import test_tabs { BrowserTab, open_tab }
-import ../driver {
-  bake_at_once, cut, grips, open_design, open_fresh_dough, open_three_cuts, set_size, summary, tap,
-  titles,
-}
+import ../driver { bake_at_once, cut, grips, open_design, open_fresh_dough, open_three_cuts, set_size, summary, tap, titles }
 import ../scoring/design { Design }
 import ../scoring/samples { across, line }
 

@@ -1,8 +1,5 @@
 import test_tabs { css, open_tab, wait }
-import ../driver {
-  bake_at_once, cut, ears, is_brown, number_in, open_fresh_dough, row_names, save_picture, shares,
-  verdict_detail, verdict_title, widths, worst_strain,
-}
+import ../driver { bake_at_once, cut, ears, is_brown, number_in, open_fresh_dough, row_names, save_picture, shares, verdict_detail, verdict_title, widths, worst_strain }
 
 with test_tabs
 
