@@ -1,7 +1,10 @@
 import json
 import random
-import test_tabs { BrowserTab, open_tab }
-import ../driver { bake_at_once, cut, grips, open_design, open_fresh_dough, open_three_cuts, set_size, summary, tap, titles }
+import test_tabs { BrowserTab, open_blank_tab, open_tab }
+import ../driver {
+  bake_at_once, board_label, cut, grips, open_design, open_fresh_dough, open_three_cuts, routes,
+  set_size, summary, tap, titles,
+}
 import ../scoring/design { Design }
 import ../scoring/samples { across, line }
 
@@ -9,6 +12,67 @@ with test_tabs
 
 const bring_back = "Bring back my design"
 const no_room = "This browser has no room to keep your design, so it stays on the board."
+
+// The design on the board, as it's read back.
+
+test "a saved design that can't be read gives way to the first pattern" {
+  set_time_limit(120s)
+  tab = open_fresh_dough()
+  tab.store(:local, "design", `{"strokes": [{"trail": []}]}`)
+  tab.reload()
+  expect board_label(tab) == "Floured dough with 31 cuts"
+}
+
+test "a saved stroke that's off the loaf isn't loaded, and isn't lost either" {
+  set_time_limit(120s)
+  tab = open_fresh_dough()
+  tab.store(:local, "design", `{"strokes":[{"trail":[{"x":0,"y":0},{"x":0,"y":900}]}]}`)
+  tab.reload()
+  expect routes(tab) == ["From the center to 6:00 (9.0 cm out)"]
+
+  off_loaf = `{"strokes":[{"trail":[{"x":1000,"y":1000},{"x":990,"y":900}]}]}`
+  tab.store(:local, "design", off_loaf)
+  expect routes(tab) == ["From the center to 6:00 (9.0 cm out)"]
+  tab.reload()
+  expect board_label(tab) == "Floured dough with 31 cuts"
+  tab.click("Fresh dough")
+  expect tab.stored(:local, "design.unread") == off_loaf
+}
+
+test "a stored size that's out of range is refused, and isn't lost either" {
+  set_time_limit(120s)
+  too_big = `{"sizes":{"diameter":40},"strokes":[{"trail":[{"x":0,"y":0},{"x":0,"y":900}]}]}`
+  tab = open_blank_tab()
+  for key in ["design", "kept"] { tab.store(:local, key, too_big) }
+  tab.visit("/")
+  expect summary(tab) == "Round loaf, 20 × 20 cm · Proof: Just right · 31 cuts"
+  expect not tab.is_visible(bring_back)
+  tab.click("Fresh dough")
+  expect tab.stored(:local, "design.unread") == too_big
+}
+
+test "designs that were stored before there were sizes open at the usual ones" {
+  set_time_limit(120s)
+  stroke = `{"trail":[{"x":-500,"y":0},{"x":500,"y":0}],"style":{"blade":{"depth":10,"angle":90,"flap":"left"},"motif":"line","pairs":5,"copies":1}}`
+  tab = open_blank_tab()
+  for (key, shape) in [("design", "round"), ("kept", "oval")] {
+    tab.store(
+      :local,
+      key,
+      `{"shape":"` + shape + `","proofing":"ready","strokes":[` + stroke + "]\}",
+    )
+  }
+
+  tab.visit("/")
+  expect summary(tab).starts_with("Round loaf, 20 × 20 cm") and titles(tab) == ["Line, 10.0 cm"]
+  set_size(tab, "Diameter", "14")
+  tab.click(bring_back)
+  expect summary(tab).starts_with("Oval loaf, 26 × 16 cm") and titles(tab) == ["Line, 13.0 cm"]
+  tab.click("Round")
+  expect tab.value("Diameter") == "20"
+}
+
+// The design that's kept.
 
 test "the baker's design outlasts the classics and a reload, with its loaf and proof" {
   set_time_limit(120s)
@@ -162,6 +226,28 @@ test "a kept design that's unreadable or breaks the limits isn't offered" {
   expect titles(tab) == ["Line, 12.0 cm"]
 }
 
+// Storage that's full, or nearly.
+
+// Chromium stores this many characters for a site.
+const quota = 5 * 1024 * 1024
+
+// The test browser itself uses about 110 of the characters that are left.
+fn fill_storage(tab: BrowserTab, leaving: Int) {
+  used = tab.stored_keys(:local).sum(key => key.size + (tab.stored(:local, key)?.size else 0))
+  tab.store(:local, "filler", "x".repeat(quota - used - "filler".size - leaving))
+}
+
+fn free_storage(tab: BrowserTab) { tab.store(:local, "filler", none) }
+
+test "the dough can still be cut when storage is full" {
+  set_time_limit(120s)
+  tab = open_fresh_dough()
+  tab.set_storage_full(true)
+  cut(tab, (-50, 0), (50, 0))
+  cut(tab, (-50, 20), (50, 20))
+  expect board_label(tab) == "Floured dough with 2 cuts"
+}
+
 test "a design that was replaced while storage was full is stored with the next change" {
   set_time_limit(120s)
   tab = open_fresh_dough()
@@ -175,17 +261,6 @@ test "a design that was replaced while storage was full is stored with the next 
   tab.click(bring_back)
   expect titles(tab) == ["Line, 12.0 cm"]
 }
-
-// Chromium stores this many characters for a site.
-const quota = 5 * 1024 * 1024
-
-// The test browser itself uses about 110 of the characters that are left.
-fn fill_storage(tab: BrowserTab, leaving: Int) {
-  used = tab.stored_keys(:local).sum(key => key.size + (tab.stored(:local, key)?.size else 0))
-  tab.store(:local, "filler", "x".repeat(quota - used - "filler".size - leaving))
-}
-
-fn free_storage(tab: BrowserTab) { tab.store(:local, "filler", none) }
 
 test "with no room for a second copy, the baker's design is kept or else stays on the board" {
   set_time_limit(120s)

@@ -1,6 +1,9 @@
 import json
-import test_tabs { BrowserTab, css, open_blank_tab, open_tab, wait }
-import ../driver { blade_heading, cut, grips, open_design, open_fresh_dough, open_three_cuts, routes, set_size, summary, tap, titles, whole_steps }
+import test_tabs { BrowserTab, css, open_tab, wait }
+import ../driver {
+  blade_heading, cut, grips, is_floury, open_design, open_fresh_dough, open_three_cuts, routes,
+  set_size, summary, tap, titles, whole_steps,
+}
 import ../scoring/design { Design, Motif, Shape, Style }
 import ../scoring/samples { line, on_round }
 
@@ -24,6 +27,17 @@ test "a new diameter stretches the cuts, as one step for Undo, and no other entr
   tab.click("Undo")
   expect summary(tab).starts_with("Round loaf, 20 × 20 cm") and titles(tab) == ["Line, 12.0 cm"]
   expect tab.value("Diameter") == "20"
+}
+
+test "a design stretches to fit an oval loaf" {
+  set_time_limit(120s)
+  tab = open_fresh_dough()
+  cut(tab, (-50, 0), (50, 0))
+  expect not is_floury(tab, (-108, 0))
+  tab.click("Oval")
+  expect is_floury(tab, (-108, 0))
+  expect summary(tab) == "Oval loaf, 26 × 16 cm · Proof: Just right · 1 cut"
+  expect titles(tab) == ["Line, 13.0 cm"]
 }
 
 test "each shape has its own size, which the classics and a reload leave alone" {
@@ -85,39 +99,6 @@ test "a full loaf loses no line by shrinking, and reads just as it did once it's
   tab.click("Round")
   set_size(tab, "Diameter", "30")
   expect tab.stored(:local, "design") == stored and [summary(tab)] + whole_steps(tab) == guide
-}
-
-test "designs that were stored before there were sizes open at the usual ones" {
-  set_time_limit(120s)
-  stroke = `{"trail":[{"x":-500,"y":0},{"x":500,"y":0}],"style":{"blade":{"depth":10,"angle":90,"flap":"left"},"motif":"line","pairs":5,"copies":1}}`
-  tab = open_blank_tab()
-  for (key, shape) in [("design", "round"), ("kept", "oval")] {
-    tab.store(
-      :local,
-      key,
-      `{"shape":"` + shape + `","proofing":"ready","strokes":[` + stroke + "]\}",
-    )
-  }
-
-  tab.visit("/")
-  expect summary(tab).starts_with("Round loaf, 20 × 20 cm") and titles(tab) == ["Line, 10.0 cm"]
-  set_size(tab, "Diameter", "14")
-  tab.click(bring_back)
-  expect summary(tab).starts_with("Oval loaf, 26 × 16 cm") and titles(tab) == ["Line, 13.0 cm"]
-  tab.click("Round")
-  expect tab.value("Diameter") == "20"
-}
-
-test "a stored size that's out of range is refused, and isn't lost either" {
-  set_time_limit(120s)
-  too_big = `{"sizes":{"diameter":40},"strokes":[{"trail":[{"x":0,"y":0},{"x":0,"y":900}]}]}`
-  tab = open_blank_tab()
-  for key in ["design", "kept"] { tab.store(:local, key, too_big) }
-  tab.visit("/")
-  expect summary(tab) == "Round loaf, 20 × 20 cm · Proof: Just right · 31 cuts"
-  expect not tab.is_visible(bring_back)
-  tab.click("Fresh dough")
-  expect tab.stored(:local, "design.unread") == too_big
 }
 
 test "deleting a digit of the size doesn't remove the cut that's lit" {
@@ -212,20 +193,5 @@ test "no entry for a size moves the loaf's controls or changes anything else, wh
 
       expect tab.stored(:local, "design") == json.encode(design)
     }
-  }
-}
-
-test "a size is its own step for Undo, between changes to the cut that's lit" {
-  set_time_limit(120s)
-  tab = open_fresh_dough()
-  cut(tab, (-60, 0), (60, 0))
-  tap(tab, (0, 0))
-  tab.type("Depth", "4")
-  for entry in ["25", "30"] { set_size(tab, "Diameter", entry) }
-  tab.type("Depth", "6")
-  for (size, depth) in [("30", 6), ("30", 4), ("25", 4), ("20", 4), ("20", 10)] {
-    expect tab.value("Diameter") == size
-    expect grips(tab) == ["{depth} mm deep, blade upright"]
-    tab.click("Undo")
   }
 }

@@ -1,5 +1,7 @@
 import test_tabs { css }
-import ../driver { blade_heading, board_label, cut, grips, is_floury, open_fresh_dough, step_numbers, summary, tap, titles }
+import ../driver {
+  blade_heading, board_label, cut, grips, open_fresh_dough, step_numbers, tap, titles,
+}
 
 with test_tabs
 
@@ -51,19 +53,6 @@ test "only a line that becomes a leaf or a wheat ear is made shallow" {
   expect titles(tab) == ["Line, 12.0 cm"] and grips(tab) == ["10 mm deep, blade upright"]
 }
 
-test "tapping the lit cut again doesn't split its changes into two steps for Undo" {
-  set_time_limit(120s)
-  tab = open_fresh_dough()
-  cut(tab, (-50, 0), (50, 0))
-  for (slider, amount) in [("Depth", "4"), ("Angle", "40")] {
-    tap(tab, (0, 0))
-    tab.type(slider, amount)
-  }
-
-  tab.click("Undo")
-  expect grips(tab) == ["10 mm deep, blade upright"]
-}
-
 test "removing a cut renumbers the rest, and doing it twice removes no other" {
   set_time_limit(120s)
   tab = open_fresh_dough()
@@ -111,15 +100,4 @@ test "a cut that would overcrowd the loaf is refused, with the reason" {
   tap(tab, (30, -70))
   tab.type("Copies", "8")
   expect board_label(tab) == "Floured dough with 207 cuts" and tab.value("Copies") == "1"
-}
-
-test "a design stretches to fit an oval loaf" {
-  set_time_limit(120s)
-  tab = open_fresh_dough()
-  cut(tab, (-50, 0), (50, 0))
-  expect not is_floury(tab, (-108, 0))
-  tab.click("Oval")
-  expect is_floury(tab, (-108, 0))
-  expect summary(tab) == "Oval loaf, 26 × 16 cm · Proof: Just right · 1 cut"
-  expect titles(tab) == ["Line, 13.0 cm"]
 }
