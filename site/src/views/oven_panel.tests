@@ -1,5 +1,8 @@
 import test_tabs { css, open_tab, wait }
-import ../driver { bake_at_once, cut, ears, is_brown, number_in, open_fresh_dough, row_names, save_picture, shares, verdict_detail, verdict_title, widths, worst_strain }
+import ../driver {
+  bake_at_once, cut, ears, is_brown, number_in, open_fresh_dough, row_names, save_picture, shares,
+  verdict_detail, verdict_title, widths, worst_strain,
+}
 
 with test_tabs
 
@@ -30,6 +33,28 @@ test "the table's figures agree with the loaf that's drawn" {
   expect is_brown(tab, (0, 0))
 }
 
+test "a tilted blade raises an ear as high as it undercut the crust" {
+  set_time_limit(120s)
+  tab = open_fresh_dough()
+
+  // At 60°, a blade that goes in 10 mm goes 5 mm sideways.
+  tab.type("Angle", "60")
+  cut(tab, (-80, 0), (80, 0))
+  bake_at_once(tab)
+  expect ears(tab) == ["5 mm"]
+}
+
+// Second passes.
+
+test "a like second pass leaves the strain and the gash just as one pass made them" {
+  set_time_limit(120s)
+  tab = open_fresh_dough()
+  tab.type("Depth", "8")
+  for _ in 0..2 { cut(tab, (-80, 0), (80, 0)) }
+  bake_at_once(tab)
+  expect worst_strain(tab) == "83%" and widths(tab) == ["30.2 mm", "0.0 mm"]
+}
+
 test "a line that's cut there and back is one gash in the table" {
   set_time_limit(120s)
   tab = open_fresh_dough()
@@ -57,6 +82,8 @@ test "a deeper second pass takes over a gash, and a cut that crosses it keeps it
   expect shares(tab) == ["0%", "17%", "83%"]
 }
 
+// Cuts that cross.
+
 test "two mirror images that cross read alike in the table, whichever was drawn first" {
   set_time_limit(120s)
   (y, strain) = each((20, "54%"), (10, "61%"))
@@ -74,17 +101,15 @@ test "two mirror images that cross read alike in the table, whichever was drawn 
   expect falling[0].is_near(rising[1], 0.5) and falling[1].is_near(rising[0], 0.5)
 }
 
-test "a retraced gash and Harvest's ear keep their figures" {
+// These figures are from the oven as it was before cuts that cross shared their gap.
+test "Harvest's ear crosses no other cut, so sharing gaps changes neither its width nor the strain" {
   set_time_limit(120s)
-  tab = open_fresh_dough()
-  tab.type("Depth", "8")
-  for _ in 0..2 { cut(tab, (-80, 0), (80, 0)) }
-  bake_at_once(tab)
-  expect worst_strain(tab) == "83%" and widths(tab) == ["30.2 mm", "0.0 mm"]
-  for label in ["Back to the dough", "Harvest"] { tab.click(label) }
+  tab = open_tab("/")
   bake_at_once(tab)
   expect worst_strain(tab) == "69%" and widths(tab)[0] == "27.3 mm"
 }
+
+// Bursts.
 
 test "an uncut loaf bursts, and its strain nears the limit just before" {
   set_time_limit(120s)
@@ -101,6 +126,14 @@ test "an uncut loaf bursts, and its strain nears the limit just before" {
   expect not is_brown(tab, (15, 2))
 }
 
+test "after a long proof, even an uncut loaf has too little rise to burst" {
+  set_time_limit(120s)
+  tab = open_fresh_dough()
+  tab.click("Long")
+  bake_at_once(tab)
+  expect verdict_title(tab) == "It held, but only just"
+}
+
 test "a burst from the end of a short cut has its own width and share, beside the cuts'" {
   set_time_limit(120s)
   tab = open_fresh_dough()
@@ -113,6 +146,8 @@ test "a burst from the end of a short cut has its own width and share, beside th
   expect shares(tab) == ["26%", "28%", "46%"]
 }
 
+// The picture.
+
 test "a picture of the baked loaf can be saved" {
   set_time_limit(300s)
   tab = open_tab("/")
@@ -120,23 +155,4 @@ test "a picture of the baked loaf can be saved" {
   saved = save_picture(tab)
   expect saved.name == "rye-loaf.png" and saved.body[1..].starts_with("PNG")
   expect saved.body.be32(16) == 1296 and saved.body.be32(20) == 1080
-}
-
-test "a tilted blade raises an ear as high as it undercut the crust" {
-  set_time_limit(120s)
-  tab = open_fresh_dough()
-
-  // At 60°, a blade that goes in 10 mm goes 5 mm sideways.
-  tab.type("Angle", "60")
-  cut(tab, (-80, 0), (80, 0))
-  bake_at_once(tab)
-  expect ears(tab) == ["5 mm"]
-}
-
-test "after a long proof, even an uncut loaf has too little rise to burst" {
-  set_time_limit(120s)
-  tab = open_fresh_dough()
-  tab.click("Long")
-  bake_at_once(tab)
-  expect verdict_title(tab) == "It held, but only just"
 }
