@@ -1,5 +1,8 @@
 import test_tabs { css, open_tab, wait }
-import ../driver { bake_at_once, board_label, cut, is_brown, is_floury, open_fresh_dough, start_cut, tap, whole_steps }
+import ../driver {
+  bake_at_once, board_label, cut, is_brown, is_floury, open_fresh_dough, start_cut, tap,
+  whole_steps,
+}
 
 with test_tabs
 

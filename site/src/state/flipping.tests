@@ -1,6 +1,9 @@
 // Flipping between proofs while the loaf is in the oven.
 import test_tabs { BrowserTab, css, open_tab, wait }
-import ../driver { bake_at_once, board_label, cut, is_brown_now, open_design, open_fresh_dough, pressed_proof, row_names, save_picture, set_size, summary, verdict_detail, verdict_title, widths, worst_strain }
+import ../driver {
+  bake_at_once, board_label, cut, is_brown_now, open_design, open_fresh_dough, pressed_proof,
+  row_names, save_picture, set_size, summary, verdict_detail, verdict_title, widths, worst_strain,
+}
 import ../scoring/design { Design, Proof }
 import ../scoring/samples { across, on_oval }
 

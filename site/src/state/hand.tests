@@ -1,6 +1,9 @@
 import json
 import test_tabs { css }
-import ../driver { board_label, cut, drag, drawn_numbers, finger_down, finger_move, grips, is_floury, open_fresh_dough, point_at, routes, start_cut, start_drag, titles }
+import ../driver {
+  board_label, cut, drag, drawn_numbers, finger_down, finger_move, grips, is_floury,
+  open_fresh_dough, point_at, routes, start_cut, start_drag, titles,
+}
 import ../scoring/samples { across }
 
 with test_tabs

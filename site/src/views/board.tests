@@ -1,5 +1,8 @@
 import test_tabs { BoundingBox, BrowserTab, css, open_blank_tab, wait }
-import ../driver { bake_at_once, cut, finger_down, finger_move, is_brown, is_floury, is_inside, number_in, open_design, start_cut, tap, titles, widths }
+import ../driver {
+  bake_at_once, cut, finger_down, finger_move, is_brown, is_floury, is_inside, number_in,
+  open_design, start_cut, tap, titles, widths,
+}
 import ../scoring/design { Design }
 import ../scoring/samples { on_oval, on_round }
 

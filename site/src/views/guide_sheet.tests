@@ -1,5 +1,8 @@
 import test_tabs { BrowserTab, css, open_tab }
-import ../driver { cut, expect_apart, is_inside, open_design, open_fresh_dough, routes, step_numbers, summary, titles, whole_steps }
+import ../driver {
+  cut, expect_apart, is_inside, open_design, open_fresh_dough, routes, step_numbers, summary,
+  titles, whole_steps,
+}
 import ../scoring/design { Design }
 import ../scoring/samples { crowds, on_oval, on_round }
 

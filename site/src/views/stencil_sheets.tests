@@ -1,5 +1,7 @@
 import test_tabs { BoundingBox, BrowserTab, css, open_tab }
-import ../driver { cut, expect_apart, is_inside, open_design, open_fresh_dough, set_size, step_numbers }
+import ../driver {
+  cut, expect_apart, is_inside, open_design, open_fresh_dough, set_size, step_numbers,
+}
 import ../scoring/design { Design }
 import ../scoring/geometry { Point, distance_to_path, point }
 import ../scoring/patterns { Pattern }
