@@ -1,6 +1,5 @@
 // The crust of one loaf: how strained its springs are, and which of them tears next.
 import ../scoring/cuts { Cut }
-import ../scoring/design { Sizes }
 import ../scoring/footprint { Footprint }
 import ../scoring/geometry { Point }
 import ./balance
@@ -117,7 +116,7 @@ pub fn Crust.scored(footprint: Footprint, cuts: [Cut]) -> Crust {
 // How many times as much rise a loaf has as the usual one of its shape. That follows its area, but
 // an oval's length counts for more, or a cut along it would only grow longer and never wider.
 fn bulk(footprint: Footprint) -> F64 {
-  usual = Footprint(footprint.shape, Sizes {})
+  usual = Footprint.usual(footprint.shape)
   longer = footprint.half_width / usual.half_width
   area = longer * footprint.half_height / usual.half_height
   if footprint.shape == :oval { area * longer.sqrt() } else { area }

@@ -3,17 +3,22 @@ import shading { Vec2, vec2 }
 import ../baking/loaf { Loaf }
 import ../scoring/footprint { Footprint }
 
-// In millimeters, with the middle of the loaf at the middle of the board.
+// In millimeters, with the middle of the loaf at the middle of the board. That's room for either of
+// the usual loaves to rise.
 pub const board_width = 324.0
 pub const board_height = 270.0
 
 // The loaf's edge is painted a little unevenly, so it needs this much board beyond it.
 const least_margin = 3.0
 
+// Of the usual loaves, the oval reaches further to the sides, and the round further up and down.
+const usual_half_width = Footprint.usual(:oval).half_width
+const usual_half_height = Footprint.usual(:round).half_height
+
 // A loaf that's longer or wider than the usual ones gets a board this many times as large, so that
 // it still has room to rise.
 pub fn board_scale(footprint: Footprint) -> F64 {
-  max(1.0, max(footprint.half_width / 130.0, footprint.half_height / 100.0))
+  max(1.0, max(footprint.half_width / usual_half_width, footprint.half_height / usual_half_height))
 }
 
 pub data Frame { columns: Int, rows: Int, board_scale: F64 = 1.0 }

@@ -1,10 +1,21 @@
 // A design is all that the baker chooses, and the only thing that's saved.
 import json { Json }
 
-pub type Depth = Int where 1 <= it <= 15   // Millimeters.
-pub type Angle = Int where 20 <= it <= 90  // Degrees from the dough, so 90 is upright.
-pub type Pairs = Int where 2 <= it <= 10
-pub type Copies = Int where 1 <= it <= 8
+// The ends of the four ranges below, which are also the ends of their sliders.
+pub const least_depth = 1
+pub const most_depth = 15
+pub const least_angle = 20
+pub const most_angle = 90
+pub const least_pairs = 2
+pub const most_pairs = 10
+pub const least_copies = 1
+pub const most_copies = 8
+
+// A depth is in millimeters. An angle is in degrees from the dough, so 90 is upright.
+pub type Depth = Int where least_depth <= it <= most_depth
+pub type Angle = Int where least_angle <= it <= most_angle
+pub type Pairs = Int where least_pairs <= it <= most_pairs
+pub type Copies = Int where least_copies <= it <= most_copies
 pub type Thousandths = Int where -1000 <= it <= 1000
 
 pub table Shape | label: Str {
@@ -24,6 +35,7 @@ pub fn Sizes.of_loaf(self, shape: Shape) -> (Int, Int) {
   if shape == :round { (@diameter, @diameter) } else { (@length, @width) }
 }
 
+// These ranges have to be those of the three types above, which `Sizes.changed` proves.
 pub table Dimension | label: Str | shape: Shape | least: Int | most: Int {
   diameter          | "Diameter" | :round       | 12         | 30
   length            | "Length"   | :oval        | 20         | 36

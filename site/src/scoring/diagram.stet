@@ -19,11 +19,8 @@ pub data Layout {
 
 pub fn lay_out(footprint: Footprint, real_cuts: [Cut]) -> Layout {
   // A round is drawn as large as the usual one, and an oval no longer than the usual one.
-  unit = if footprint.shape == :round {
-    footprint.half_width / 100.0
-  } else {
-    max(footprint.half_width / 130.0, 1.0)
-  }
+  times_usual = footprint.half_width / Footprint.usual(footprint.shape).half_width
+  unit = if footprint.shape == :round { times_usual } else { max(times_usual, 1.0) }
 
   cuts = real_cuts.map(cut => Cut { ..cut, path: cut.path.map(at => at / unit) })
   loaf = Footprint {

@@ -10,6 +10,9 @@ pub fn Footprint.new(shape: Shape, sizes: Sizes) -> Footprint {
   Footprint { shape, half_width: 5.0 * F64(across), half_height: 5.0 * F64(down) }
 }
 
+// The loaf of this shape that a design starts with. Other sizes are baked and drawn in proportion.
+pub fn Footprint.usual(shape: Shape) -> Footprint { Footprint(shape, Sizes {}) }
+
 pub fn footprint_of(design: Design) -> Footprint { Footprint(design.shape, design.sizes) }
 
 // Past this share of the way to the edge, the loaf's side is too steep to score.

@@ -1,10 +1,14 @@
 // Which sheets of paper a full-size stencil takes, and what part of the loaf each one holds.
 import ./design { Shape, Sizes }
+import ./footprint { scoring_reach }
 
 // In millimeters.
 pub const sheet_width = 190
 pub const sheet_height = 240
 pub const overlap = 10
+
+// How much of the loaf's length and width its top takes.
+const top_percent = (scoring_reach * 100.0).round().to_int_clamped()
 
 // Even the biggest loaf is only two sheets across.
 pub type Span = Int where 1 <= it <= 2
@@ -38,9 +42,9 @@ pub fn grid_for(shape: Shape, sizes: Sizes) -> Grid {
     }
   }
 
-  (length, width) = sizes.of_loaf(shape)
-  upright = covering(length, width, false)
-  turned = covering(width, length, true)
+  (across, down) = sizes.of_loaf(shape)
+  upright = covering(across, down, false)
+  turned = covering(down, across, true)
   if turned.count() < upright.count() { turned } else { upright }
 }
 
@@ -48,9 +52,9 @@ fn covering(across: Int, down: Int, is_turned: Bool) -> Grid {
   Grid { columns: sheets_for(across, sheet_width), rows: sheets_for(down, sheet_height), is_turned }
 }
 
-// The top is 92% of the loaf, so each centimeter takes 92 tenths of a millimeter.
+// This counts in tenths of a millimeter, which are hundredths of the loaf's centimeters.
 fn sheets_for(centimeters: Int, side: Int) -> Span {
-  (92 * centimeters - 10 * overlap).ceil_div(10 * (side - overlap))
+  (top_percent * centimeters - 10 * overlap).ceil_div(10 * (side - overlap))
 }
 
 pub fn Grid.count(self) -> Int { @columns * @rows }

@@ -42,16 +42,16 @@ view BladeControls(blade: Blade) {
   <Slider
     label="Depth"
     unit=" mm"
-    low={1}
-    high={15}
+    low={design.least_depth}
+    high={design.most_depth}
     amount={blade.depth}
     on.slide={bench.restyle(it => it.blade.depth = value)}
   />
   <Slider
     label="Angle"
     unit="°"
-    low={20}
-    high={90}
+    low={design.least_angle}
+    high={design.most_angle}
     step={5}
     amount={blade.angle}
     on.slide={bench.restyle(it => it.blade.angle = value)}
@@ -84,8 +84,8 @@ view RepeatControls() {
     <Slider
       label={if bench.style.motif == :leaf { "Veins" } else { "Grains" }}
       unit=" pairs"
-      low={2}
-      high={10}
+      low={design.least_pairs}
+      high={design.most_pairs}
       amount={bench.style.pairs}
       on.slide={bench.restyle(it => it.pairs = value)}
     />
@@ -93,8 +93,8 @@ view RepeatControls() {
   <Slider
     label="Copies"
     unit=" ×"
-    low={1}
-    high={8}
+    low={design.least_copies}
+    high={design.most_copies}
     amount={bench.style.copies}
     on.slide={bench.restyle(it => it.copies = value)}
   />

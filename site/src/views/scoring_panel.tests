@@ -5,6 +5,17 @@ import ../driver {
 
 with test_tabs
 
+test "each slider runs over just the range that README.md gives" {
+  set_time_limit(120s)
+  tab = open_fresh_dough()
+  tab.click("Leaf")
+  for (slider, low, high) in [
+    ("Depth", 1, 15), ("Angle", 20, 90), ("Veins", 2, 10), ("Copies", 1, 8),
+  ] {
+    expect tab.attribute(slider, "min") == "{low}" and tab.attribute(slider, "max") == "{high}"
+  }
+}
+
 test "each cut keeps the blade that it was made with" {
   set_time_limit(120s)
   tab = open_fresh_dough()
