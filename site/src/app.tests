@@ -1,7 +1,30 @@
-import test_tabs { css, open_tab }
-import ./driver { bake_at_once, board_label, is_floury, open_fresh_dough, start_cut }
+import test_tabs { css, open_tab, wait }
+import ./driver {
+  bake_at_once, board_label, is_floury, open_fresh_dough, start_cut, tap, verdict_title,
+  whole_steps, widths, worst_strain,
+}
 
 with test_tabs
+
+test "README.md's first loaf gives the figures and the guide that it shows" {
+  set_time_limit(120s)
+  tab = open_fresh_dough()
+  tab.set_frame_rate(2)
+  tap(tab, (0, 0))
+  for (arrow, presses) in [("left", 16), ("right", 32)] {
+    for _ in 0..presses { tab.press(arrow) }
+    tab.press("enter")
+  }
+
+  tab.click("Bake it")
+  wait(8s)
+  expect tab.value("Minutes in the oven") == "40"
+  expect verdict_title(tab) == "A clean bake" and worst_strain(tab) == "72%"
+  expect widths(tab) == ["33.4 mm"] and tab.is_enabled("Print")
+  tab.set_printing(true)
+  expect whole_steps(tab)
+    == ["1 Line, 16.0 cm · 10 mm deep, blade upright From 9:00 (8.0 cm out) to 3:00 (8.0 cm out)"]
+}
 
 test "a cut shows where it's drawn, can be undone and redone, and outlasts a reload" {
   set_time_limit(120s)
